@@ -1,0 +1,23 @@
+# Notes
+
+## Open questions about the spec
+- **Which weeks may be reranked?** The spec reranks "only the weeks needed for undecided stations",
+  but also has answers list each station's qualifying weeks. A station that's accepted early can
+  still have weeks that lie between the two stored cutoffs, and only a rerank tells whether those
+  qualify. So *deciding* reranks for undecided stations alone, and *listing* then reranks the open
+  weeks of the stations in the answer. `--names-only` skips the listing.
+- **What rank follows a tie?** Taken as 1, 1, 3: a station's rank is one more than the number of
+  stations that did strictly better. So more than twenty stations can be in the top twenty.
+- **Does a week with no reading shorten the period?** Taken as no, since that would favor the
+  station. "Three quarters" is of all the period's weeks, even those in which nobody reported.
+
+## Rules that must always hold
+1. I get the same stations, with the same weeks, as if every week were ranked afresh, whichever
+   cutoffs are stored.
+2. Stations with the same reading in a week share a rank, so they're in or out together.
+3. A station is accepted or rejected early only when no rerank could change that.
+4. A week with no reading never counts in a station's favor.
+5. After a late reading, the stretches are what they'd be had it come on time, for every station.
+6. A week is reranked only if the answer needs it, and at most once for a question.
+7. A load is kept whole or not at all, through a crash or beside another run, and a damaged file
+   gives an error and never a wrong answer.
