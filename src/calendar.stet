@@ -1,0 +1,29 @@
+// ISO 8601 weeks, such as 2026-W05, and the numbers that stand for them.
+import time
+
+// Weeks are counted from 0001-W01, so that neighbors differ by one even across a new year. The
+// last is 9999-W52.
+pub type Week = Int where 0 <= it <= 521_722
+
+// The day number of the Monday that begins week 0.
+const first_monday = -719_162
+
+// Returns none unless `text` is a week that exists, written as YYYY-Www.
+pub fn parse(text: Str) -> Week? {
+  (year_digits, some(week_digits)) = text.cut_text("-W") else return none
+  if year_digits.size != 4 or week_digits.size != 2 { return none }
+  year = try Int.of(try year_digits.parse_digits(10))
+  number = try Int.of(try week_digits.parse_digits(10))
+
+  // January 4 is always in week 1.
+  in_first_week = try time.Date.of(year, 1, 4)
+  week = try Week.of((in_first_week.day_number() - first_monday).floor_div(7) + number - 1)
+  if monday(week).iso_week() == (year, number) { week } else { none }
+}
+
+pub fn name(week: Week) -> Text {
+  (year, number) = monday(week).iso_week()
+  "{year.zero_pad(4)}-W{number.zero_pad(2)}"
+}
+
+fn monday(week: Week) -> time.Date { time.Date.from_day_number(first_monday + 7 * week) }
