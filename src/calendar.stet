@@ -27,3 +27,16 @@ pub fn name(week: Week) -> Text {
 }
 
 fn monday(week: Week) -> time.Date { time.Date.from_day_number(first_monday + 7 * week) }
+
+// Consecutive weeks, including both ends.
+pub data Period { first: Week, last: Week } where first <= last
+
+pub fn Period.size(self) -> Int { @last - @first + 1 }
+
+pub fn Period.has(self, week: Int) -> Bool { @first <= week <= @last }
+
+pub Period is Shown {
+  fn text(self) -> Text {
+    if @first == @last { name(@first) } else { "{name(@first)}..{name(@last)}" }
+  }
+}

@@ -1,0 +1,77 @@
+// A set of weeks, kept as the unbroken stretches that make it up.
+import bytes { Bytes }
+import ./calendar { Period, Week }
+
+// The stretches are in order and never touch, so a set of weeks has only one form.
+pub type Stretches { pub readonly runs: List<Period> = [] }
+  claim every at in 1..@runs.size { @runs[at - 1].last + 1 < @runs[at].first }
+
+pub Stretches is Bytes { is_saved = true }
+
+pub Stretches is Shown {
+  fn text(self) -> Text { @runs.map(run => "{run}").join(" ") }
+}
+
+pub fn Stretches.new() -> Stretches { Stretches {} }
+
+pub spec fn Stretches.holds(self, week: Int) -> Bool {
+  any run in @runs { run.first <= week <= run.last }
+}
+
+pub fn Stretches.is_empty(self) -> Bool { @runs.is_empty() }
+
+pub fn Stretches.has(self, week: Week) -> Bool {
+  claim result == @holds(week)
+
+  @runs.get(@first_reaching(week)) is some(run) and run.first <= week
+}
+
+// Adds a week, which may lengthen a stretch or join two.
+pub fn Stretches.add(edit self, week: Week) {
+  claim every other: Int { @holds(other) == (other == week or (old self).holds(other)) }
+
+  at = @first_reaching(week)
+  if at < @runs.size and @runs[at].first <= week { return }
+  joins_earlier = at > 0 and @runs[at - 1].last + 1 == week
+  joins_later = at < @runs.size and @runs[at].first == week + 1
+  if joins_earlier and joins_later {
+    @runs[at - 1].last = @runs[at].last
+    _ = @runs.remove(at)
+  } else if joins_earlier {
+    @runs[at - 1].last = week
+  } else if joins_later {
+    @runs[at].first = week
+  } else {
+    @runs.insert(at, Period { first: week, last: week })
+  }
+}
+
+// Removes a week, which may shorten a stretch or split it.
+pub fn Stretches.remove(edit self, week: Week) {
+  claim every other: Int { @holds(other) == (other != week and (old self).holds(other)) }
+
+  at = @first_reaching(week)
+  if at == @runs.size or week < @runs[at].first { return }
+  Period { first, last } = @runs[at]
+  if first == last {
+    _ = @runs.remove(at)
+  } else if week == first {
+    @runs[at].first = week + 1
+  } else if week == last {
+    @runs[at].last = week - 1
+  } else {
+    @runs[at].last = week - 1
+    @runs.insert(at + 1, Period { first: week + 1, last })
+  }
+}
+
+// The position of the first stretch that doesn't end before `week`.
+fn Stretches.first_reaching(self, week: Week) -> Size {
+  claim result <= @runs.size
+  claim every at, run in @runs { (at < result) == (run.last < week) }
+  claim every at, run in @runs {
+    if at > result { week + 1 < run.first }
+  }
+
+  @runs.partition_point(run => run.last < week)
+}

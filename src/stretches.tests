@@ -1,0 +1,31 @@
+type FewWeeks = Int where 0 <= it < 12
+
+fn stretches_of(weeks: [Week]) -> Stretches {
+  var stretches = Stretches.new()
+  for week in weeks { stretches.add(week) }
+  stretches
+}
+
+test "a week in the gap joins two stretches, and taking it out splits them again" {
+  var stretches = stretches_of([4, 0, 3, 1])
+  expect "{stretches}" == "0001-W01..0001-W02 0001-W04..0001-W05"
+  stretches.add(2)
+  expect "{stretches}" == "0001-W01..0001-W05"
+  stretches.remove(3)
+  expect "{stretches}" == "0001-W01..0001-W03 0001-W05"
+}
+
+test "the same weeks have the same form, however they came" (steps: List<(FewWeeks, Bool)>) {
+  var stretches = Stretches.new(), weeks = Set<Week>()
+  for (week, is_added) in steps {
+    if is_added {
+      stretches.add(week)
+      weeks.add(week)
+    } else {
+      stretches.remove(week)
+      weeks.swap_remove(week)
+    }
+  }
+
+  expect stretches == stretches_of(weeks.keys().sorted())
+}
