@@ -35,6 +35,8 @@ pub fn Period.size(self) -> Int { @last - @first + 1 }
 
 pub fn Period.has(self, week: Int) -> Bool { @first <= week <= @last }
 
+pub spec fn Period.weeks(self) -> List<Int> { range_list(@first, @last + 1) }
+
 pub Period is Shown {
   fn text(self) -> Text {
     if @first == @last { name(@first) } else { "{name(@first)}..{name(@last)}" }

@@ -14,8 +14,10 @@ pub Stretches is Shown {
 
 pub fn Stretches.new() -> Stretches { Stretches {} }
 
-pub spec fn Stretches.holds(self, week: Int) -> Bool {
-  any run in @runs { run.first <= week <= run.last }
+pub spec fn Stretches.holds(self, week: Int) -> Bool { covers(@runs, week) }
+
+spec fn covers(runs: [Period], week: Int) -> Bool {
+  any run in runs { run.first <= week <= run.last }
 }
 
 pub fn Stretches.is_empty(self) -> Bool { @runs.is_empty() }
@@ -24,6 +26,42 @@ pub fn Stretches.has(self, week: Week) -> Bool {
   claim result == @holds(week)
 
   @runs.get(@first_reaching(week)) is some(run) and run.first <= week
+}
+
+// Counts the weeks that fall in `period`, a stretch at a time.
+pub fn Stretches.count_in(self, period: Period) -> Int {
+  claim result == period.weeks().count(week => @holds(week))
+
+  var count = 0
+  for at, run in @runs {
+    invariant count == period.weeks().count(week => covers(@runs[..at], week))
+
+    proof one_more_run(self, at, period.first, period.last + 1)
+    count += max(min(run.last, period.last) - max(run.first, period.first) + 1, 0)
+  }
+
+  count
+}
+
+// Lists the weeks that fall in `period`, in order.
+pub fn Stretches.weeks_in(self, period: Period) -> List<Week> {
+  claim result == period.weeks().filter(week => @holds(week))
+
+  var weeks = List<Week>()
+  for at, run in @runs {
+    invariant weeks == period.weeks().filter(week => covers(@runs[..at], week))
+
+    proof one_more_run(self, at, period.first, period.last + 1)
+    spec earlier = weeks
+    from = max(run.first, period.first)
+    for week in from..min(run.last, period.last) + 1 {
+      invariant weeks == earlier + range_list(from, week)
+
+      weeks.push(week)
+    }
+  }
+
+  weeks
 }
 
 // Adds a week, which may lengthen a stretch or join two.
@@ -65,6 +103,22 @@ pub fn Stretches.remove(edit self, week: Week) {
   }
 }
 
+// Adds stretches that all come after these ones.
+pub fn Stretches.append(edit self, later: Stretches) {
+  require @is_empty() or later.is_empty() or @runs[@runs.size - 1].last < later.runs[0].first
+  claim every week: Int {
+    @holds(week) == ((old self).holds(week) or later.holds(week))
+  }
+
+  next = later.runs.first() else return
+  if not @is_empty() and @runs[@runs.size - 1].last + 1 == next.first {
+    @runs[@runs.size - 1].last = next.last
+    @runs.extend(later.runs[1..])
+  } else {
+    @runs.extend(later.runs)
+  }
+}
+
 // The position of the first stretch that doesn't end before `week`.
 fn Stretches.first_reaching(self, week: Week) -> Size {
   claim result <= @runs.size
@@ -74,4 +128,17 @@ fn Stretches.first_reaching(self, week: Week) -> Size {
   }
 
   @runs.partition_point(run => run.last < week)
+}
+
+proof fn one_more_run(stretches: Stretches, at: Int, from: Int, to: Int) {
+  require 0 <= at < stretches.runs.size
+  decreases to - from
+  claim range_list(from, to).count(week => covers(stretches.runs[..at + 1], week))
+    == range_list(from, to).count(week => covers(stretches.runs[..at], week))
+      + max(min(stretches.runs[at].last + 1, to) - max(stretches.runs[at].first, from), 0)
+  claim range_list(from, to).filter(week => covers(stretches.runs[..at + 1], week))
+    == range_list(from, to).filter(week => covers(stretches.runs[..at], week))
+      + range_list(max(stretches.runs[at].first, from), min(stretches.runs[at].last + 1, to))
+
+  if from < to { one_more_run(stretches, at, from, to - 1) }
 }

@@ -29,3 +29,16 @@ test "the same weeks have the same form, however they came" (steps: List<(FewWee
 
   expect stretches == stretches_of(weeks.keys().sorted())
 }
+
+test "a period cuts the stretches at both of its ends" {
+  stretches = stretches_of([0, 1, 2, 5, 7, 8, 9])
+  expect stretches.weeks_in(Period { first: 2, last: 8 }) == [2, 5, 7, 8]
+  expect stretches.count_in(Period { first: 2, last: 8 }) == 4
+  expect stretches.count_in(Period { first: 3, last: 4 }) == 0
+}
+
+test "stretches that meet become one when they're appended" {
+  var stretches = stretches_of([0, 2, 3])
+  stretches.append(stretches_of([4, 6]))
+  expect stretches == stretches_of([0, 2, 3, 4, 6])
+}
