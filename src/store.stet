@@ -1,0 +1,130 @@
+// Keeps blocks of bytes in a folder, and changes any number of them all at once.
+//
+// The folder has two files. blocks.N only grows: a changed block is written again at its end.
+// manifest says where each current block is, and holds its checksum. A change takes effect when the
+// manifest is replaced, so a crash before that leaves only a tail that the next change cuts off.
+import bytes { Bytes }
+import crc
+import io
+import ./calendar
+import ./calendar { Week }
+import ./page { Span }
+
+pub type Key = settings | stations | readings(Week) | page(cutoff: Int, span: Span)
+
+Key is Bytes
+
+pub Key is Shown {
+  fn text(self) -> Text {
+    match self {
+      :settings => "the settings"
+      :stations => "the station names"
+      :readings(week) => "the readings of {calendar.name(week)}"
+      :page(_, _) => "a page of stretches"
+    }
+  }
+}
+
+pub type Problem = no_store | damaged(what: Text)
+
+data Extent { offset: Size, size: Size, checksum: u32 }
+
+// `generation` is the N in blocks.N, and `end` is how much of that file has been committed.
+data Manifest { generation: Size = 0, end: Size = 0, extents: Map<Key, Extent> = Map() }
+
+Manifest is Bytes { is_saved = true }
+
+// The store as it was when it was opened. Later changes don't show in it.
+pub type Snapshot { manifest: Manifest, file: io.File }
+
+// A change that's under way. `view` has its writes so far.
+pub type Transaction { pub readonly view: Snapshot }
+
+// It takes no lock, since committed bytes are never overwritten.
+pub fn open(folder: Path) -> Snapshot {
+  manifest = read_manifest(folder) else fail Problem.no_store
+  if manifest.end == 0 { fail Problem.no_store }
+  Snapshot { manifest, file: io.open(blocks_path(folder, manifest.generation)) }
+}
+
+// Returns none if there's no such block.
+pub fn Snapshot.get<T: Bytes<bytes.Anywhere> + Owned>(self, key: Key) -> T? {
+  extent = try @manifest.extents.get(key)
+  block = @read(key, extent)
+  if crc.crc32c(0, block) != extent.checksum { fail Problem.damaged("{key}") }
+  some(bytes.try_decode<T>(block) else fail Problem.damaged("{key}"))
+}
+
+pub fn Snapshot.keys(self) -> List<Key> { @manifest.extents.keys() }
+
+fn Snapshot.read(self, key: Key, extent: Extent) -> List<u8> {
+  @file.read_exact(extent.offset, extent.size) else fail Problem.damaged("{key}")
+}
+
+pub fn Transaction.put<T: Bytes<bytes.Anywhere>>(edit self, key: Key, value: T) {
+  block = bytes.encode(value)
+  @view.append(key, block, crc.crc32c(0, block))
+}
+
+pub fn Transaction.remove(edit self, key: Key) { _ = @view.manifest.extents.swap_remove(key) }
+
+fn Snapshot.append(edit self, key: Key, block: [u8], checksum: u32) {
+  @file.write_at(@manifest.end, block)
+  @manifest.extents[key] = Extent { offset: @manifest.end, size: block.size, checksum }
+  @manifest.end += block.size
+}
+
+// Makes an empty store, unless there's one already.
+pub fn create(folder: Path) {
+  io.make_folders(folder)
+  _lock = io.lock("{folder}/")
+  if read_manifest(folder) is not none { return }
+
+  // Without this, a store that had lost its manifest would lose its blocks too.
+  if io.list_names(folder).any(name => generation_of(name) is not none) {
+    fail Problem.damaged("the manifest")
+  }
+
+  save_manifest(folder, Manifest {})
+}
+
+// Commits all that `work` writes, or nothing if it fails. Changes take turns.
+pub fn change<E>(folder: Path, work: fn(edit Transaction) fails E) {
+  _lock = io.lock("{folder}/") catch io.Error { reason: :missing, .. } { fail Problem.no_store }
+  var transaction = begin(folder)
+  work(edit transaction)
+  commit(folder, take transaction.view)
+}
+
+fn begin(folder: Path) -> Transaction {
+  manifest = read_manifest(folder) else fail Problem.no_store
+  file = io.open_to_write(blocks_path(folder, manifest.generation), create: manifest.end == 0)
+  if file.size() < manifest.end { fail Problem.damaged("the end of the blocks") }
+  file.resize(manifest.end)
+  Transaction { view: Snapshot { manifest, file } }
+}
+
+fn commit(folder: Path, take written: Snapshot) {
+  // The manifest is replaced only after a sync of the blocks.
+  claim before save_manifest(_, _) { io.File.sync returned _ }
+
+  written.file.sync()
+  save_manifest(folder, written.manifest)
+}
+
+// The file is a checksum of the manifest, and then the manifest.
+fn read_manifest(folder: Path) -> Manifest? {
+  saved = io.read("{folder}/manifest") catch io.Error { reason: :missing, .. } { return none }
+  checksum = saved.le32(0) else fail Problem.damaged("the manifest")
+  if crc.crc32c(0, saved[4..]) != checksum { fail Problem.damaged("the manifest") }
+  some(bytes.try_decode<Manifest>(saved[4..]) else fail Problem.damaged("the manifest"))
+}
+
+fn save_manifest(folder: Path, manifest: Manifest) {
+  body = bytes.encode(manifest)
+  io.save("{folder}/manifest", concat([crc.crc32c(0, body).le_bytes(), body]))
+}
+
+fn blocks_path(folder: Path, generation: Size) -> Path { "{folder}/blocks.{generation}" }
+
+fn generation_of(file_name: Str) -> Int? { (try file_name.strip_prefix("blocks.")).to_int() }

@@ -1,0 +1,72 @@
+import system { FakeDisk }
+
+with Fs, Disk, FileInfo, FileControl = FakeDisk.new()
+
+data Note { text: Text }
+Note is Bytes
+
+data GaveUp {}
+
+fn write(key: Key, text: Str) {
+  change("db", (edit transaction) => transaction.put(key, Note { text }))
+}
+
+fn Snapshot.text(self, key: Key) -> Text? { @get<Note>(key).map(note => note.text) }
+
+fn read(key: Key) -> Text? { open("db").text(key) }
+
+test "a block can be written, replaced and removed" {
+  expect open("db") fails Problem.no_store
+  expect write(:settings, "a") fails Problem.no_store
+  create("db")
+  write(:settings, "a")
+  write(:stations, "b")
+  write(:settings, "c")
+  expect read(:settings) == "c"
+
+  change("db", (edit transaction) => transaction.remove(:settings))
+  expect read(:settings) is none
+  expect read(:stations) == "b"
+}
+
+test "a change sees its own writes, and leaves none if it fails" {
+  create("db")
+  write(:settings, "old")
+  expect change("db", (edit transaction) => {
+    transaction.put(:settings, Note { text: "new" })
+    expect transaction.view.text(:settings) == "new"
+    fail GaveUp {}
+  }) fails GaveUp {}
+
+  expect read(:settings) == "old"
+}
+
+test "a snapshot doesn't see later changes" {
+  create("db")
+  write(:settings, "old")
+  snapshot = open("db")
+  for _ in 0..5 { write(:settings, "new") }
+  expect snapshot.text(:settings) == "old"
+}
+
+test "any damaged or missing byte is reported" {
+  create("db")
+  write(:settings, "some text")
+  path: Path = each("db/manifest", "db/blocks.0")
+  whole = io.read(path)
+  for at in 0..whole.size {
+    var flipped = copy whole
+    flipped[at] ^= 1
+    for damaged in [flipped, copy whole[..at]] {
+      io.save(path, damaged)
+      expect read(:settings) fails Problem.damaged(_)
+    }
+  }
+}
+
+test "blocks that have lost their manifest aren't overwritten" {
+  create("db")
+  write(:settings, "a")
+  io.remove("db/manifest")
+  expect create("db") fails Problem.damaged(_)
+}
