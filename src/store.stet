@@ -3,6 +3,7 @@
 // The folder has two files. blocks.N only grows: a changed block is written again at its end.
 // manifest says where each current block is, and holds its checksum. A change takes effect when the
 // manifest is replaced, so a crash before that leaves only a tail that the next change cuts off.
+// When most of blocks.N is out of date, a change copies the rest to blocks.N+1.
 import bytes { Bytes }
 import crc
 import io
@@ -42,9 +43,19 @@ pub type Transaction { pub readonly view: Snapshot }
 
 // It takes no lock, since committed bytes are never overwritten.
 pub fn open(folder: Path) -> Snapshot {
-  manifest = read_manifest(folder) else fail Problem.no_store
-  if manifest.end == 0 { fail Problem.no_store }
-  Snapshot { manifest, file: io.open(blocks_path(folder, manifest.generation)) }
+  loop {
+    manifest = read_manifest(folder) else fail Problem.no_store
+    if manifest.end == 0 { fail Problem.no_store }
+    file = io.open(
+      blocks_path(folder, manifest.generation)
+    ) catch io.Error { reason: :missing, .. } {
+      // A change may have moved the blocks since the manifest was read.
+      if read_manifest(folder)?.generation != manifest.generation { continue }
+      fail Problem.damaged("the file of blocks")
+    }
+
+    return Snapshot { manifest, file }
+  }
 }
 
 // Returns none if there's no such block.
@@ -108,8 +119,39 @@ fn commit(folder: Path, take written: Snapshot) {
   // The manifest is replaced only after a sync of the blocks.
   claim before save_manifest(_, _) { io.File.sync returned _ }
 
-  written.file.sync()
-  save_manifest(folder, written.manifest)
+  // No file is removed until a manifest that doesn't need it has been saved.
+  claim before io.remove(_, _) { save_manifest returned _ }
+
+  live_bytes = written.manifest.extents.values().sum(extent => extent.size)
+  next = if written.manifest.end > 2 * live_bytes { compact(folder, written) } else { take written }
+  next.file.sync()
+  save_manifest(folder, next.manifest)
+
+  // The change has been made, so this mustn't report it as failed. The next one tries again.
+  remove_other_generations(folder, next.manifest.generation) catch e {
+    Log.line("couldn't remove old blocks: {e}")
+  }
+}
+
+// A block keeps its old checksum, so that copying can't make a damaged one look sound.
+fn compact(folder: Path, from: Snapshot) -> Snapshot {
+  generation = from.manifest.generation + 1
+  file = io.open_to_write(blocks_path(folder, generation))
+  file.resize(0)
+  var to = Snapshot { manifest: Manifest { generation }, file }
+  for key, extent in from.manifest.extents {
+    to.append(key, from.read(key, extent), extent.checksum)
+  }
+
+  to
+}
+
+fn remove_other_generations(folder: Path, current: Size) {
+  for name in io.list_names(folder) {
+    if generation_of(name) is some(generation) and generation != current {
+      io.remove("{folder}/{name}")
+    }
+  }
 }
 
 // The file is a checksum of the manifest, and then the manifest.
@@ -127,4 +169,8 @@ fn save_manifest(folder: Path, manifest: Manifest) {
 
 fn blocks_path(folder: Path, generation: Size) -> Path { "{folder}/blocks.{generation}" }
 
-fn generation_of(file_name: Str) -> Int? { (try file_name.strip_prefix("blocks.")).to_int() }
+fn generation_of(file_name: Str) -> Int? {
+  digits = try file_name.strip_prefix("blocks.")
+  generation = try digits.to_int()
+  if "{generation}" == digits { generation } else { none }
+}

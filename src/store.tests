@@ -70,3 +70,23 @@ test "blocks that have lost their manifest aren't overwritten" {
   io.remove("db/manifest")
   expect create("db") fails Problem.damaged(_)
 }
+
+test "rewriting a block doesn't make the store grow, or lose the others" {
+  create("db")
+  io.save("db/blocks.bak", "not the store's")
+  write(:stations, "kept")
+  for round in 0..50 { write(:settings, "round {round}") }
+  expect read(:stations) == "kept"
+  expect read(:settings) == "round 49"
+  expect io.list_names("db").count(name => name.starts_with("blocks.")) == 2
+  expect io.list("db").sum(entry => entry.stat.size) < 200
+}
+
+test "a damaged block is still reported after it has been moved" {
+  create("db")
+  write(:stations, "kept")
+  io.save("db/blocks.0", io.read("db/blocks.0").replace("kept", "lost"))
+  for round in 0..10 { write(:settings, "round {round}") }
+  expect not io.exists("db/blocks.0")
+  expect read(:stations) fails Problem.damaged("the station names")
+}
