@@ -1,0 +1,41 @@
+fn parse(text: Str) -> Batch {
+  var parser = Parser.new()
+  for line in text.split('\n') { parser.add_line("{line}\n") }
+  parser.finish()
+}
+
+fn parse_row(row: Str) -> Batch { parse("station,week,value\n{row}") }
+
+test "columns are found by name, and rows are grouped by week" {
+  batch = parse(
+    "value,note,week,station\r\n1.5,,0001-W02,\"Ayr, North\"\r\n ,late,0001-W02, Bude \r\n-2,,0001-W01,Bude"
+  )
+  expect batch.names == ["Ayr, North", "Bude"]
+  expect batch.weeks[0] == [Row { station: 1, value: -2 }]
+  expect batch.weeks[1] == [Row { station: 0, value: 1.5 }, Row { station: 1, value: none }]
+}
+
+test "a header alone is an empty batch, and anything less is refused" {
+  expect parse_row("").weeks.is_empty()
+  expect parse(each("", "station,week", "Ayr,2026-W01,1")) fails BadInput { line: 1, .. }
+}
+
+test "a bad row is refused, with its line" {
+  row = each(
+    ",2026-W01,1",
+    "Ayr,2025-W53,1",
+    "Ayr,2026-W01",
+    "\"Ayr,2026-W01,1",
+    "Ayr,2026-W01,NaN",
+  )
+  expect parse_row("Ayr,2026-W01,1\n{row}") fails BadInput { line: 3, .. }
+}
+
+test "a value is never rounded, since that could make a tie" {
+  expect parse_row("Ayr,2026-W01,{each("0.0000001", "10000000000000")}") fails BadInput {
+    line: 2,
+    ..,
+  }
+
+  expect parse_row("Ayr,0001-W01,999999999999.999999").weeks[0][0].value == 999999999999.999999
+}
