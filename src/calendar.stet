@@ -42,3 +42,16 @@ pub Period is Shown {
     if @first == @last { name(@first) } else { "{name(@first)}..{name(@last)}" }
   }
 }
+
+// A week as it's given on the command line.
+pub data WeekName { week: Week }
+
+pub WeekName is Shown {
+  fn text(self) -> Text { name(@week) }
+}
+
+pub WeekName is FromText {
+  misfit = "must be an ISO week, such as 2026-W05"
+
+  fn read(text: Str) -> WeekName? { WeekName { week: try parse(text) } }
+}

@@ -1,0 +1,25 @@
+// The CSV tables that the commands print.
+import csv
+import ./calendar { Week }
+import ./database
+import ./store { Snapshot }
+
+// A week's ranking, best first. Tied stations are in order of name.
+pub fn ranks(snapshot: Snapshot, week: Week) -> Text {
+  order = database.read_settings(snapshot).order
+  names = database.read_names(snapshot)
+  ranking = database.read_ranking(snapshot, week)
+  var out = new_table(["rank", "station", "value"])
+  for reading in ranking.readings.sorted_by(it => (it.score, names[it.station][..])) {
+    value = order.value(reading.score).text().without_trailing_zeros()
+    out.write_row(["{ranking.rank(reading.score)}", names[reading.station], value])
+  }
+
+  out.take_text()
+}
+
+fn new_table(header: [Text]) -> csv.Writer {
+  var out = csv.Writer.for_programs(',', line_ending: :lf)
+  out.write_row(header)
+  out
+}

@@ -1,0 +1,32 @@
+// What's chosen when a store is made.
+import bytes { Bytes }
+import ./batch { Value }
+
+// Which values lead. For the driest stations, it's the lowest.
+pub type Order = lowest | highest
+
+pub data Settings { order: Order }
+
+pub Settings is Bytes { is_saved = true }
+
+// Turns a value into a score, of which the lower always ranks better.
+pub fn Order.score(self, value: Value) -> Int { @reflect(value.units) }
+
+pub fn Order.value(self, score: Int) -> Value {
+  claim @score(result) == score
+
+  Value.units(@reflect(score))
+}
+
+// Unlike negation, subtracting from -1 can't overflow.
+fn Order.reflect(self, number: Int) -> Int {
+  match self {
+    :lowest => number
+    :highest => -1 - number
+  }
+}
+
+pub proof fn scores_follow_values(a: Value, b: Value) {
+  claim (Order.lowest.score(a) < Order.lowest.score(b)) == (a < b)
+  claim (Order.highest.score(a) < Order.highest.score(b)) == (a > b)
+}
