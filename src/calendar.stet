@@ -1,4 +1,5 @@
 // ISO 8601 weeks, such as 2026-W05, and the numbers that stand for them.
+import bytes { Bytes }
 import time
 
 // Weeks are counted from 0001-W01, so that neighbors differ by one even across a new year. The
@@ -30,6 +31,10 @@ fn monday(week: Week) -> time.Date { time.Date.from_day_number(first_monday + 7 
 
 // Consecutive weeks, including both ends.
 pub data Period { first: Week, last: Week } where first <= last
+
+pub Period is Bytes
+
+pub const all_time = Period { first: 0, last: 521_722 }
 
 pub fn Period.size(self) -> Int { @last - @first + 1 }
 

@@ -1,11 +1,15 @@
 // What a store's blocks hold, and the changes that can be made to them.
 import bytes { Bytes }
 import ./batch { Batch }
-import ./calendar { Week }
+import ./calendar { Period, Week }
+import ./cutoffs { Cutoff }
+import ./page
+import ./page { Page, Span }
 import ./ranking { Ranking, Revision, StationId }
 import ./settings { Settings }
 import ./store
 import ./store { Snapshot, Transaction }
+import ./stretches { Stretches }
 
 // A station's id is its position here, so names are only ever added at the end.
 data Stations { names: List<Text> }
@@ -27,6 +31,27 @@ pub fn read_ranking(snapshot: Snapshot, week: Week) -> Ranking {
   snapshot.get<Ranking>(:readings(week)) else Ranking.new()
 }
 
+fn read_page(snapshot: Snapshot, cutoff: Cutoff, span: Span) -> Page {
+  snapshot.get<Page>(:page(cutoff, span)) else Page.new()
+}
+
+// Joins up each station's stretches from the pages that overlap `period`. They may run past its
+// ends.
+pub fn read_stretches(
+  snapshot: Snapshot,
+  cutoff: Cutoff,
+  period: Period,
+) -> Map<StationId, Stretches> {
+  var joined = Map<StationId, Stretches>()
+  for span in page.span_of(period.first)..=page.span_of(period.last) {
+    for station, stretches in read_page(snapshot, cutoff, span).stations {
+      joined.get_or_insert(station, Stretches.new()).append(stretches)
+    }
+  }
+
+  joined
+}
+
 pub fn init(folder: Path, settings: Settings) {
   store.create(folder)
   store.change(folder, (edit transaction) => {
@@ -35,20 +60,48 @@ pub fn init(folder: Path, settings: Settings) {
   })
 }
 
-// Adds, replaces and withdraws readings, of any weeks.
+// Adds, replaces and withdraws readings, of any weeks, and repairs the stretches to match.
 pub fn load(folder: Path, batch: Batch) {
   store.change(folder, (edit transaction) => {
     settings = read_settings(transaction.view)
     ids = register(edit transaction, batch.names)
-    for week in batch.weeks.keys().sorted() {
-      revisions = batch.weeks[week].map(row => Revision {
-        station: ids[row.station],
-        score: row.value.map(value => settings.order.score(value)),
-      })
+    for weeks in batch.weeks.keys().sorted().chunks_by(page.span_of) {
+      var repaired = Map<Cutoff, Page>()
+      for week in weeks {
+        revisions = batch.weeks[week].map(row => Revision {
+          station: ids[row.station],
+          score: row.value.map(value => settings.order.score(value)),
+        })
 
-      write_ranking(edit transaction, week, read_ranking(transaction.view, week).revised(revisions))
+        revise_week(edit transaction, edit repaired, settings.cutoffs, week, revisions)
+      }
+
+      span = page.span_of(weeks[0])
+      for cutoff, changed in repaired { write_page(edit transaction, cutoff, span, changed) }
     }
   })
+}
+
+// `repaired` gathers the changed pages of the week's span, so that each is written only once.
+fn revise_week(
+  edit transaction: Transaction,
+  edit repaired: Map<Cutoff, Page>,
+  cutoffs: [Cutoff],
+  week: Week,
+  revisions: [Revision],
+) {
+  before = read_ranking(transaction.view, week)
+  after = before.revised(revisions)
+  write_ranking(edit transaction, week, after)
+  for cutoff in cutoffs {
+    leaders = Set.of(after.leaders(cutoff))
+    if leaders == Set.of(before.leaders(cutoff)) { continue }  // Nobody entered or left.
+    if not repaired.has(cutoff) {
+      repaired[cutoff] = read_page(transaction.view, cutoff, page.span_of(week))
+    }
+
+    repaired[cutoff].repair(week, leaders)
+  }
 }
 
 // Returns the id of each name, and adds those that are new.
@@ -69,5 +122,13 @@ fn write_ranking(edit transaction: Transaction, week: Week, ranking: Ranking) {
     transaction.remove(:readings(week))
   } else {
     transaction.put(:readings(week), ranking)
+  }
+}
+
+fn write_page(edit transaction: Transaction, cutoff: Cutoff, span: Span, changed: Page) {
+  if changed.stations.is_empty() {
+    transaction.remove(:page(cutoff, span))
+  } else {
+    transaction.put(:page(cutoff, span), changed)
   }
 }

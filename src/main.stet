@@ -4,6 +4,7 @@ import io
 import system
 import ./batch
 import ./calendar { WeekName }
+import ./cutoffs { Cutoffs }
 import ./database
 import ./report
 import ./settings { Order, Settings }
@@ -13,12 +14,14 @@ import ./store
 data Options { command: Command }
 
 type Command =
-  | init(store: cli.File, Init)             // make a store in a folder
-  | load(store: cli.File, file: cli.File?)  // add readings from CSV with station, week and value
-  | rank(store: cli.File, week: WeekName)   // print one week's ranking
+  | init(store: cli.File, Init)                // make a store in a folder
+  | load(store: cli.File, file: cli.File?)     // add readings from CSV with station, week and value
+  | rank(store: cli.File, week: WeekName)      // print one week's ranking
+  | stretches(store: cli.File, station: Text)  // print a station's stored stretches
 
 data Init {
-  leaders: Order = :lowest,  // which values rank first
+  cutoffs: Cutoffs = Cutoffs { chosen: [5, 10, 20, 50, 100] },  // the ranks to store stretches for
+  leaders: Order = :lowest,                                     // which values rank first
 }
 
 Options is cli.Cli { command as "COMMAND" }
@@ -29,9 +32,11 @@ const file_trouble: u8 = 3
 
 fn run(command: Command) {
   match command {
-    :init(folder, init) => database.init(folder.path(), Settings { order: init.leaders })
+    :init(folder, init) =>
+      database.init(folder.path(), Settings { order: init.leaders, cutoffs: init.cutoffs.stored() })
     :load(folder, file) => database.load(folder.path(), read_batch(file))
     :rank(folder, name) => io.write_stdout(report.ranks(store.open(folder.path()), name.week))
+    :stretches(folder, name) => io.write_stdout(report.stretches(store.open(folder.path()), name))
   }
 }
 
@@ -48,6 +53,7 @@ fn main() -> u8 {
     return match e {
       batch.BadInput(bad) => complain(refused, "line {bad.line}: {bad.message}")
       database.AlreadyMade(_) => complain(refused, "that folder has a store already")
+      report.UnknownStation(unknown) => complain(refused, "there's no station \"{unknown.name}\"")
       store.Problem(:no_store) => complain(refused, "that folder has no store; make one with init")
       store.Problem(:damaged(what)) => complain(file_trouble, "the store is damaged, in {what}")
       io.Error(error) => complain(file_trouble, "{error}")

@@ -1,5 +1,6 @@
 // These tests run the real main on a simulated machine.
 import server/scenarios { CommandResult, check_all_or_nothing, check_concurrent, run_command }
+import ./calendar
 
 const header = "station,week,value\n"
 
@@ -36,7 +37,7 @@ fn with_january(scene: fn()) {
   ]
 
   scenarios.run(main, autostart: false, files: files, () => {
-    expect_output("init db", "")
+    expect_output("init db --cutoffs 1,3", "")
     expect_output("load db january.csv", "")
     scene()
   })
@@ -83,6 +84,27 @@ test "a later load adds, replaces and withdraws readings" with scenarios {
   })
 }
 
+test "a late reading repairs the stretches, of other stations too" with scenarios {
+  with_january(() => {
+    reported = "3,2026-W01..2026-W04\nany,2026-W01..2026-W04\n"
+    expect_output("stretches db Ayr", "cutoff,stretches\n1,2026-W01..2026-W02 2026-W04\n{reported}")
+    expect_output("load db", "", input: header + "Bude,2026-W03,6")
+    expect_output("stretches db Ayr", "cutoff,stretches\n1,2026-W01..2026-W04\n{reported}")
+    expect_output("load db", "", input: header + "Elgin,2026-W02,0")
+    expect_output("stretches db Ayr", "cutoff,stretches\n1,2026-W01 2026-W03..2026-W04\n{reported}")
+    expect_error("stretches db Fife", 1, "there's no station \"Fife\"")
+  })
+}
+
+test "a stretch runs on across pages" with scenarios {
+  rows = List.filled_by(200, week => "Elgin,{calendar.name(week)},1\n").join("")
+  with_january(() => {
+    expect_output("load db", "", input: header + rows)
+    weeks = "0001-W01..0004-W44"
+    expect_output("stretches db Elgin", "cutoff,stretches\n1,{weeks}\n3,{weeks}\nany,{weeks}\n")
+  })
+}
+
 test "one bad row refuses the whole load" with scenarios {
   with_january(() => {
     rows = "Ayr,2026-W05,1\nBude,2026-05,1\n"
@@ -111,7 +133,7 @@ table Load | command: Str {
   again    | "load db january.csv"
 }
 
-const reads: List<Text> = ["rank db 2026-W02", "rank db 2026-W03"]
+const reads: List<Text> = ["rank db 2026-W02", "rank db 2026-W03", "stretches db Ayr"]
 
 test "whatever fails, a load is kept whole or not at all" with scenarios {
   load = each(Load.all)

@@ -1,8 +1,12 @@
 // The CSV tables that the commands print.
 import csv
+import ./calendar
 import ./calendar { Week }
+import ./cutoffs
 import ./database
 import ./store { Snapshot }
+
+pub data UnknownStation { name: Text }
 
 // A week's ranking, best first. Tied stations are in order of name.
 pub fn ranks(snapshot: Snapshot, week: Week) -> Text {
@@ -13,6 +17,18 @@ pub fn ranks(snapshot: Snapshot, week: Week) -> Text {
   for reading in ranking.readings.sorted_by(it => (it.score, names[it.station][..])) {
     value = order.value(reading.score).text().without_trailing_zeros()
     out.write_row(["{ranking.rank(reading.score)}", names[reading.station], value])
+  }
+
+  out.take_text()
+}
+
+// What the index holds for a station.
+pub fn stretches(snapshot: Snapshot, name: Text) -> Text {
+  station = database.read_names(snapshot).find(name) else fail UnknownStation { name }
+  var out = new_table(["cutoff", "stretches"])
+  for cutoff in database.read_settings(snapshot).cutoffs {
+    found = database.read_stretches(snapshot, cutoff, calendar.all_time)
+    out.write_row([cutoffs.name(cutoff), found.get(station).map(weeks => "{weeks}") else ""])
   }
 
   out.take_text()

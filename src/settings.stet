@@ -1,11 +1,13 @@
 // What's chosen when a store is made.
 import bytes { Bytes }
 import ./batch { Value }
+import ./cutoffs { Cutoff }
 
 // Which values lead. For the driest stations, it's the lowest.
 pub type Order = lowest | highest
 
-pub data Settings { order: Order }
+// `cutoffs` are those that have pages of stretches, narrowest first.
+pub data Settings { order: Order, cutoffs: List<Cutoff> }
 
 pub Settings is Bytes { is_saved = true }
 
