@@ -35,6 +35,25 @@ pub fn Cutoffs.stored(self) -> List<Cutoff> {
   all
 }
 
+// The nearest stored cutoffs at or below `top`, if there's one, and at or above it.
+pub fn nearest(stored: [Cutoff], top: Cutoff) -> (Cutoff?, Cutoff) {
+  require stored.has(any_rank)
+  claim stored.has(result.1) and top <= result.1
+  claim if result.0 is some(inner) { stored.has(inner) and inner <= top }
+  claim every cutoff in stored {
+    (cutoff < top or result.1 <= cutoff)
+      and (cutoff > top or (result.0 is some(inner) and cutoff <= inner))
+  }
+
+  var inner: Cutoff? = none, outer = any_rank
+  for cutoff in stored {
+    if cutoff <= top and (inner else 0) < cutoff { inner = cutoff }
+    if top <= cutoff < outer { outer = cutoff }
+  }
+
+  (inner, outer)
+}
+
 test "cutoffs are sorted, and end with the one that every reading is inside" {
   expect Cutoffs.read("20,5,20")?.stored() == [5, 20, any_rank]
   expect Cutoffs.read(each("", "0", "5,", "5,-1", "5 10")) is none
