@@ -3,12 +3,15 @@ import cli
 import io
 import system
 import ./batch
-import ./calendar { WeekName }
-import ./cutoffs { Cutoffs }
+import ./calendar { Period, WeekName }
+import ./cutoffs { Cutoff, Cutoffs }
 import ./database
+import ./question
+import ./question { Question }
 import ./report
 import ./settings { Order, Settings }
 import ./store
+import ./threshold { Threshold }
 
 // Finds the stations that ranked among the leaders for most of a period.
 data Options { command: Command }
@@ -16,6 +19,7 @@ data Options { command: Command }
 type Command =
   | init(store: cli.File, Init)                // make a store in a folder
   | load(store: cli.File, file: cli.File?)     // add readings from CSV with station, week and value
+  | ask(store: cli.File, Ask)                  // find the stations that stayed near the top
   | rank(store: cli.File, week: WeekName)      // print one week's ranking
   | stretches(store: cli.File, station: Text)  // print a station's stored stretches
 
@@ -24,8 +28,21 @@ data Init {
   leaders: Order = :lowest,                                     // which values rank first
 }
 
+data Ask {
+  top: Cutoff,          // the worst rank that qualifies
+  from: WeekName,       // the first week of the period, such as 2026-W01
+  to: WeekName,         // the last week of the period
+  at_least: Threshold,  // how much of the period: 3/4, 75% or a number of weeks
+  names_only: Bool,     // leave out the weeks, which may save reranking
+  explain: Bool,        // say on standard error how the answer was found
+} where from.week <= to.week, "--from is after --to"
+
 Options is cli.Cli { command as "COMMAND" }
 Init is cli.Cli { leaders as "--leaders" }
+
+Ask is cli.Cli {
+  top as "--top RANK", from as "--from WEEK", to as "--to WEEK", at_least as "--at-least SHARE"
+}
 
 const refused: u8 = 1
 const file_trouble: u8 = 3
@@ -35,9 +52,19 @@ fn run(command: Command) {
     :init(folder, init) =>
       database.init(folder.path(), Settings { order: init.leaders, cutoffs: init.cutoffs.stored() })
     :load(folder, file) => database.load(folder.path(), read_batch(file))
+    :ask(folder, options) => ask(folder.path(), options)
     :rank(folder, name) => io.write_stdout(report.ranks(store.open(folder.path()), name.week))
     :stretches(folder, name) => io.write_stdout(report.stretches(store.open(folder.path()), name))
   }
+}
+
+fn ask(folder: Path, options: Ask) {
+  period = Period { first: options.from.week, last: options.to.week }
+  asked = Question { top: options.top, period, needed: options.at_least.weeks_needed(period) }
+  lists_weeks = not options.names_only
+  answer = question.answer(store.open(folder), asked, lists_weeks)
+  io.write_stdout(report.winners(answer, lists_weeks, period))
+  if options.explain { io.print_error(report.explanation(asked, answer)) }
 }
 
 // Reads standard input if there's no file.

@@ -105,6 +105,63 @@ test "a stretch runs on across pages" with scenarios {
   })
 }
 
+const in_january = "--from 2026-W01 --to 2026-W04"
+
+test "an answer lists each station's qualifying weeks" with scenarios {
+  with_january(() => {
+    command = "ask db --top 2 {in_january} --at-least 3/4"
+    expect_output(
+      command,
+      "station,count,weeks\nAyr,4,2026-W01..2026-W04\nBude,3,2026-W01..2026-W03\n",
+    )
+    expect_output("load db late.csv", "")
+    expect_output(command, "station,count,weeks\nAyr,3,2026-W01..2026-W02 2026-W04\n")
+    expect_output("{command} --names-only", "station\nAyr\n")
+  })
+}
+
+test "a week with no reading counts against a station, even if nobody reported" with scenarios {
+  with_january(() => {
+    expect_output(
+      "ask db --top 99 {in_january} --at-least 100% --names-only",
+      "station\nAyr\nCork\nDeal\n",
+    )
+    expect_output(
+      "ask db --top 99 --from 2026-W01 --to 2026-W06 --at-least 3/4",
+      "station,count,weeks\n",
+    )
+  })
+}
+
+test "an answer can say how it was found" with scenarios {
+  with_january(() => {
+    stderr = """
+      weeks: 3 needed of 4
+      cutoffs: 1 below, 3 above
+      stations: 1 accepted early, 1 rejected early, 2 undecided
+      weeks reranked: 2 to decide, 0 more to list
+
+      """
+
+    expect run_command("ask db --top 2 {in_january} --at-least 3 --names-only --explain")
+      == CommandResult { stdout: "station\nAyr\nBude\n", stderr }
+  })
+}
+
+test "a question that makes no sense is refused" with scenarios {
+  (options, message) = each(
+    ("--top 0 {in_january} --at-least 3", "--top"),
+    ("--top 2 {in_january} --at-least 0", "must be a share above zero"),
+    ("--top 2 --from 2026-W04 --to 2026-W01 --at-least 3", "--from is after --to"),
+    ("--top 2 --from 2025-W53 --to 2026-W01 --at-least 3", "must be an ISO week"),
+  )
+
+  with_january(() => {
+    refusal = run_command("ask db {options}")
+    expect refusal.exit_code == 2 and refusal.stderr.contains(message)
+  })
+}
+
 test "one bad row refuses the whole load" with scenarios {
   with_january(() => {
     rows = "Ayr,2026-W05,1\nBude,2026-05,1\n"

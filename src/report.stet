@@ -1,9 +1,10 @@
-// The CSV tables that the commands print.
+// What the commands print. The tables are CSV.
 import csv
 import ./calendar
-import ./calendar { Week }
+import ./calendar { Period, Week }
 import ./cutoffs
 import ./database
+import ./question { Answer, Question }
 import ./store { Snapshot }
 
 pub data UnknownStation { name: Text }
@@ -32,6 +33,30 @@ pub fn stretches(snapshot: Snapshot, name: Text) -> Text {
   }
 
   out.take_text()
+}
+
+pub fn winners(answer: Answer, lists_weeks: Bool, period: Period) -> Text {
+  var out = new_table(if lists_weeks { ["station", "count", "weeks"] } else { ["station"] })
+  for winner in answer.winners {
+    match winner.weeks {
+      some(weeks) => out.write_row([winner.name, "{weeks.count_in(period)}", "{weeks}"])
+      none => out.write_row([winner.name])
+    }
+  }
+
+  out.take_text()
+}
+
+// How an answer was found, in a few lines for a person to read.
+pub fn explanation(question: Question, answer: Answer) -> Text {
+  work = answer.work
+  inner = answer.inner.map(cutoffs.name) else "none"
+  """
+    weeks: {question.needed} needed of {question.period.size()}
+    cutoffs: {inner} below, {cutoffs.name(answer.outer)} above
+    stations: {work.accepted} accepted early, {work.rejected} rejected early, {work.undecided} undecided
+    weeks reranked: {work.reranked_to_decide} to decide, {work.reranked_to_list} more to list
+    """
 }
 
 fn new_table(header: [Text]) -> csv.Writer {

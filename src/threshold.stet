@@ -1,0 +1,53 @@
+// How much of a period a station has to qualify in.
+import ./calendar { Period }
+
+pub type Positive = Int where it >= 1
+
+pub data Share { part: Positive, whole: Positive } where part <= whole
+
+pub type Threshold = weeks(Positive) | share(Share)
+
+// A share is of all the period's weeks, whether or not they have readings.
+pub fn Threshold.weeks_needed(self, period: Period) -> Positive {
+  claim if self is :weeks(count) { result == count }
+
+  // It's the fewest weeks that make up the share.
+  claim if self is :share(share) {
+    (result - 1) * share.whole < period.weeks().size * share.part <= result * share.whole
+  }
+
+  match self {
+    :weeks(count) => count
+    :share(share) => Int((i128(period.size()) * share.part + share.whole - 1) / share.whole)
+  }
+}
+
+pub Threshold is Shown {
+  fn text(self) -> Text {
+    match self {
+      :weeks(count) => "{count}"
+      :share(share) => "{share.part}/{share.whole}"
+    }
+  }
+}
+
+type Percent = Decimal(6)
+
+pub Threshold is FromText {
+  misfit = "must be a share above zero, such as 3/4 or 75%, or a number of weeks, such as 39"
+
+  fn read(text: Str) -> Threshold? {
+    if text.strip_suffix("%") is some(percent) {
+      return share_of((try Percent.read(percent)).units, Percent(100).units)
+    }
+
+    match text.cut('/') {
+      (part, some(whole)) => share_of(try part.to_int(), try whole.to_int())
+      (count, none) => :weeks(try Positive.of(try count.to_int()))
+    }
+  }
+}
+
+fn share_of(part: Int, whole: Int) -> Threshold? {
+  if 1 <= part <= whole { :share(Share { part, whole }) } else { none }
+}
