@@ -104,6 +104,61 @@ fn revise_week(
   }
 }
 
+// Replaces all the stretches with those of `cutoffs`, worked out from the readings.
+pub fn reindex(folder: Path, cutoffs: List<Cutoff>) {
+  store.change(folder, (edit transaction) => {
+    transaction.put(:settings, Settings { ..read_settings(transaction.view), cutoffs })
+    for key in transaction.view.keys() {
+      if key is :page(_, _) { transaction.remove(key) }
+    }
+
+    for span in used_spans(transaction.view) {
+      for cutoff, fresh in fresh_pages(transaction.view, cutoffs, span) {
+        write_page(edit transaction, cutoff, span, fresh)
+      }
+    }
+  })
+}
+
+pub data Summary { settings: Settings, stations: Size, weeks: Size }
+
+// Reads every block, and fails unless the stretches match ranking every week afresh.
+pub fn check(snapshot: Snapshot) -> Summary {
+  settings = read_settings(snapshot)
+  for span in used_spans(snapshot) {
+    for cutoff, fresh in fresh_pages(snapshot, settings.cutoffs, span) {
+      if read_page(snapshot, cutoff, span) != fresh {
+        fail store.Problem.damaged("stretches that don't match the readings")
+      }
+    }
+  }
+
+  weeks = snapshot.keys().count(key => key is :readings(_))
+  Summary { settings, stations: read_names(snapshot).size, weeks }
+}
+
+// The spans that have readings or pages.
+fn used_spans(snapshot: Snapshot) -> List<Span> {
+  spans = snapshot.keys().filter_map(key => match key {
+    :readings(week) => some(page.span_of(week))
+    :page(_, span) => some(span)
+    :settings | :stations => none
+  })
+
+  Set.of(spans).keys().sorted()
+}
+
+fn fresh_pages(snapshot: Snapshot, cutoffs: [Cutoff], span: Span) -> Map<Cutoff, Page> {
+  var pages = Map.of(cutoffs, cutoff => (cutoff, Page.new()))
+  period = page.period_of(span)
+  for week in period.first..=period.last {
+    ranking = read_ranking(snapshot, week)
+    for cutoff in cutoffs { pages[cutoff].repair(week, Set.of(ranking.leaders(cutoff))) }
+  }
+
+  pages
+}
+
 // Returns the id of each name, and adds those that are new.
 fn register(edit transaction: Transaction, names: [Text]) -> List<StationId> {
   known = read_names(transaction.view)

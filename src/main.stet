@@ -17,11 +17,13 @@ import ./threshold { Threshold }
 data Options { command: Command }
 
 type Command =
-  | init(store: cli.File, Init)                // make a store in a folder
-  | load(store: cli.File, file: cli.File?)     // add readings from CSV with station, week and value
-  | ask(store: cli.File, Ask)                  // find the stations that stayed near the top
-  | rank(store: cli.File, week: WeekName)      // print one week's ranking
+  | init(store: cli.File, Init)  // make a store in a folder
+  | load(store: cli.File, file: cli.File?)  // add readings from CSV with station, week and value
+  | ask(store: cli.File, Ask)  // find the stations that stayed near the top
+  | rank(store: cli.File, week: WeekName)  // print one week's ranking
   | stretches(store: cli.File, station: Text)  // print a station's stored stretches
+  | reindex(store: cli.File, cutoffs: Cutoffs)  // store stretches for other cutoffs, such as 5,20
+  | check(store: cli.File)  // check the whole store against its readings
 
 data Init {
   cutoffs: Cutoffs = Cutoffs { chosen: [5, 10, 20, 50, 100] },  // the ranks to store stretches for
@@ -55,6 +57,8 @@ fn run(command: Command) {
     :ask(folder, options) => ask(folder.path(), options)
     :rank(folder, name) => io.write_stdout(report.ranks(store.open(folder.path()), name.week))
     :stretches(folder, name) => io.write_stdout(report.stretches(store.open(folder.path()), name))
+    :reindex(folder, chosen) => database.reindex(folder.path(), chosen.stored())
+    :check(folder) => io.write_stdout(report.summary(database.check(store.open(folder.path()))))
   }
 }
 

@@ -1,5 +1,7 @@
 // These tests run the real main on a simulated machine.
-import server/scenarios { CommandResult, check_all_or_nothing, check_concurrent, run_command }
+import server/scenarios {
+  CommandResult, check_all_or_nothing, check_concurrent, read_file_bytes, run_command, write_file,
+}
 import ./calendar
 
 const header = "station,week,value\n"
@@ -184,20 +186,65 @@ test "a store is made once, before it's used" with scenarios {
   })
 }
 
-// Loading January again replaces so much that the blocks move to a new file.
-table Load | command: Str {
-  late     | "load db late.csv"
-  again    | "load db january.csv"
+test "reindexing changes the work, and not the answer" with scenarios {
+  with_january(() => {
+    command = "ask db --top 2 {in_january} --at-least 3 --explain"
+    before = run_command(command)
+    expect_output("reindex db 2", "")
+    after = run_command(command)
+    expect after.stdout == before.stdout
+    expect after.stderr.ends_with("weeks reranked: 0 to decide, 0 more to list\n")
+    summary = "leaders: lowest\ncutoffs: 2,any\nstations: 4\nweeks with readings: 4\n"
+    expect_output("check db", "{summary}the stretches match the readings\n")
+  })
 }
 
-const reads: List<Text> = ["rank db 2026-W02", "rank db 2026-W03", "stretches db Ayr"]
-
-test "whatever fails, a load is kept whole or not at all" with scenarios {
-  load = each(Load.all)
+test "the calendar's first and last weeks can be stored and asked about" with scenarios {
   with_january(() => {
-    expect_output("load db other.csv", "")
-    check_all_or_nothing(load.command, reads: reads)
+    expect_output("load db", "", input: header + "Elgin,0001-W01,1\nElgin,9999-W52,1")
+    expect_output("reindex db 1", "")
+    found = run_command("ask db --top 2 --from 0001-W01 --to 9999-W52 --at-least 2")
+    expect found.stdout.ends_with("Elgin,2,0001-W01 9999-W52\n")
   })
+}
+
+test "a damaged store gives an error" with scenarios {
+  with_january(() => {
+    blocks = read_file_bytes("db/blocks.0") else panic("the blocks haven't moved yet")
+    write_file("db/blocks.0", blocks.replace("Cork", "York"))
+    message = "the store is damaged, in the station names"
+    expect_error("check db", 3, message)
+    expect_error("ask db --top 2 {in_january} --at-least 3", 3, message)
+  })
+}
+
+table Change       | command: Str       | moves_blocks: Bool {
+  load             | "load db late.csv" | false
+  load_and_move    | "load db late.csv" | true
+  reindex_and_move | "reindex db 2"     | true
+}
+
+// One more load leaves so many old blocks that the next change reclaims them.
+fn with_store_for(change: Change, scene: fn()) {
+  with_january(() => {
+    if change.moves_blocks { expect_output("load db other.csv", "") }
+    scene()
+  })
+}
+
+const reads: List<Text> = ["rank db 2026-W02", "rank db 2026-W03", "stretches db Ayr", "check db"]
+
+test "the changes below try both ways of committing" with scenarios {
+  change = each(Change.all)
+  with_store_for(change, () => {
+    expect_output(change.command, "")
+    expect (read_file_bytes("db/blocks.0") is none) == change.moves_blocks
+  })
+}
+
+test "whatever fails, a change is kept whole or not at all" with scenarios {
+  change = each(Change.all)
+  with_store_for(change, () => check_all_or_nothing(change.command, reads: reads))
 }
 
 test "whatever fails, init can be finished" with scenarios {
@@ -205,10 +252,7 @@ test "whatever fails, init can be finished" with scenarios {
 }
 
 test "two commands at once act as if one ran after the other" with scenarios {
-  first = each("load db other.csv", "rank db 2026-W02")
-  second = each(Load.all).command
-  with_january(() => {
-    expect_output("load db other.csv", "")
-    check_concurrent(first, second, reads: reads)
-  })
+  first = each("load db other.csv", "ask db --top 2 {in_january} --at-least 1")
+  change = each(Change.all)
+  with_store_for(change, () => check_concurrent(first, change.command, reads: reads))
 }

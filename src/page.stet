@@ -2,7 +2,7 @@
 // reading rewrites only the pages of its week. A page has every station's stretches for one
 // cutoff, over one span of weeks.
 import bytes { Bytes }
-import ./calendar { Week }
+import ./calendar { Period, Week, all_time }
 import ./ranking { StationId }
 import ./stretches { Stretches }
 
@@ -13,6 +13,12 @@ const weeks_per_span = 64
 pub type Span = Size
 
 pub fn span_of(week: Week) -> Span { week / weeks_per_span }
+
+// The last span is cut short by the end of the calendar.
+pub fn period_of(span: Span) -> Period {
+  first = span * weeks_per_span
+  Period { first, last: min(first + weeks_per_span - 1, all_time.last) }
+}
 
 // A station that was never inside the cutoff during the span is left out.
 pub type Page { pub readonly stations: Map<StationId, Stretches> = Map() }

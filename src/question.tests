@@ -94,6 +94,7 @@ test "answers match ranking every week afresh" (
   }
 
   snapshot = store.open("db")
+  _ = database.check(snapshot)
   period = Period { first: min(ends.0, ends.1), last: max(ends.0, ends.1) }
   for top in 1..=7 {
     for needed in 1..=period.size() {

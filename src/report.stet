@@ -59,6 +59,17 @@ pub fn explanation(question: Question, answer: Answer) -> Text {
     """
 }
 
+pub fn summary(found: database.Summary) -> Text {
+  """
+    leaders: {found.settings.order}
+    cutoffs: {found.settings.cutoffs.map(cutoffs.name).join(",")}
+    stations: {found.stations}
+    weeks with readings: {found.weeks}
+    the stretches match the readings
+
+    """
+}
+
 fn new_table(header: [Text]) -> csv.Writer {
   var out = csv.Writer.for_programs(',', line_ending: :lf)
   out.write_row(header)
