@@ -55,10 +55,10 @@ fn run(command: Command) {
       database.init(folder.path(), Settings { order: init.leaders, cutoffs: init.cutoffs.stored() })
     :load(folder, file) => database.load(folder.path(), read_batch(file))
     :ask(folder, options) => ask(folder.path(), options)
-    :rank(folder, name) => io.write_stdout(report.ranks(store.open(folder.path()), name.week))
-    :stretches(folder, name) => io.write_stdout(report.stretches(store.open(folder.path()), name))
+    :rank(folder, name) => print(report.ranks(store.open(folder.path()), name.week))
+    :stretches(folder, name) => print(report.stretches(store.open(folder.path()), name))
     :reindex(folder, chosen) => database.reindex(folder.path(), chosen.stored())
-    :check(folder) => io.write_stdout(report.summary(database.check(store.open(folder.path()))))
+    :check(folder) => print(report.summary(database.check(store.open(folder.path()))))
   }
 }
 
@@ -67,7 +67,7 @@ fn ask(folder: Path, options: Ask) {
   asked = Question { top: options.top, period, needed: options.at_least.weeks_needed(period) }
   lists_weeks = not options.names_only
   answer = question.answer(store.open(folder), asked, lists_weeks)
-  io.write_stdout(report.winners(answer, lists_weeks, period))
+  print(report.winners(answer, lists_weeks, period))
   if options.explain { io.print_error(report.explanation(asked, answer)) }
 }
 
@@ -77,6 +77,9 @@ fn read_batch(file: cli.File?) -> batch.Batch {
   while input.read_until('\n') is some(line) { parser.add_line(concat([line, "\n"])) }
   parser.finish()
 }
+
+// A reader that goes away, as `head` does, ends the program quietly.
+fn print(text: Str) { io.with_stdout(add => add(text)) }
 
 fn main() -> u8 {
   options = cli.read<Options>("neartop") catch e { return cli.report(e) }

@@ -1,6 +1,7 @@
 // These tests run the real main on a simulated machine.
 import server/scenarios {
-  CommandResult, check_all_or_nothing, check_concurrent, read_file_bytes, run_command, write_file,
+  CommandResult, check_all_or_nothing, check_concurrent, read_file_bytes, run_command,
+  start_command, write_file,
 }
 import ./calendar
 
@@ -161,6 +162,14 @@ test "a question that makes no sense is refused" with scenarios {
   with_january(() => {
     refusal = run_command("ask db {options}")
     expect refusal.exit_code == 2 and refusal.stderr.contains(message)
+  })
+}
+
+test "a reader that goes away ends the program with 141" with scenarios {
+  with_january(() => {
+    process = start_command("rank db 2026-W01")
+    process.close_output()
+    expect process.wait_for_exit(1m) == 141
   })
 }
 
