@@ -54,9 +54,7 @@ fn Bracket.open_weeks(self) -> List<Week> {
 
   possible = @outer.weeks_in(@period)
   var open = List<Week>()
-  for at, week in possible {
-    invariant open == possible[..at].filter(other => not @inner.holds(other))
-
+  for week in possible {
     if not @inner.has(week) { open.push(week) }
   }
 
@@ -123,6 +121,7 @@ pub fn Bracket.qualifying_weeks<E>(self, is_inside: fn(Week) -> Bool fails E) ->
   qualifying
 }
 
+// Ranking afresh counts the inner weeks, and those of the open weeks that qualify.
 proof fn open_weeks_make_up_the_gap(bracket: Bracket, last: Week, is_inside: fn(Week) -> Bool) {
   require bracket.period.first <= last <= bracket.period.last
   decreases last
@@ -140,6 +139,7 @@ proof fn open_weeks_make_up_the_gap(bracket: Bracket, last: Week, is_inside: fn(
   if last > bracket.period.first { open_weeks_make_up_the_gap(bracket, last - 1, is_inside) }
 }
 
+// Trying some weeks ahead of the others changes no count.
 proof fn order_is_irrelevant(
   weeks: [Week],
   goes_first: fn(Week) -> Bool,

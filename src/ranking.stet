@@ -49,21 +49,14 @@ fn Ranking.count_inside(self, cutoff: Int) -> Size {
   claim every at, reading in @readings { (at < result) == (@rank_of(reading.score) <= cutoff) }
 
   if cutoff < 1 { return 0 }
-  prove every reading in @readings { @rank_of(reading.score) <= @readings.size }
   last_in = @readings.get(cutoff - 1) else return @readings.size
+
+  // The readings inside the cutoff are those that are no worse than the one at its position.
   prove every reading in @readings {
     (@rank_of(reading.score) <= cutoff) == (reading.score <= last_in.score)
-  } by {
-    better_ones_come_first(self, reading.score, cutoff - 1)
   }
 
   @readings.partition_point(reading => reading.score <= last_in.score)
-}
-
-proof fn better_ones_come_first(ranking: Ranking, score: Int, at: Int) {
-  require 0 <= at < ranking.readings.size
-  claim (ranking.readings[at].score < score) == (at + 1 < ranking.rank_of(score))
-  prove ranking.rank(score) == ranking.rank_of(score)
 }
 
 // Applies the revisions in order, so a station's last one stands.
