@@ -21,3 +21,20 @@
 6. A week is reranked only if the answer needs it, and at most once for a question.
 7. A load is kept whole or not at all, through a crash or beside another run, and a damaged file
    gives an error and never a wrong answer.
+
+## Other rules
+- A period includes both `--from` and `--to`. Weeks run from 0001-W01 to 9999-W52.
+- A share of zero is refused. Asking for more weeks than the period has gives an empty answer.
+- Values are exact, with up to six decimal places and a size of about nine trillion. One that
+  doesn't fit is refused and never rounded, since rounding could make a tie.
+- Negative values are allowed, so a marker such as -999 ranks as a real reading. Leave the value
+  empty to say that there's none.
+- If a load has two rows for one station and week, the later one stands. One bad row refuses the
+  whole load.
+- A load's columns may be in any order, and others are ignored. Spaces around a value, a week or a
+  name are dropped. Names are otherwise compared exactly, so Ayr and AYR are two stations.
+- A station is known from the first row that names it, even if it has no readings left.
+- Answers are in the byte order of the stations' names.
+- Changes wait for each other. A question never waits, and sees the last finished change.
+- `reindex` mends damaged stretches. Other damage needs a copy of the store, or a new store that's
+  loaded from the original files.
