@@ -252,6 +252,7 @@ test "the changes below try both ways of committing" with scenarios {
 }
 
 test "whatever fails, a change is kept whole or not at all" with scenarios {
+  set_time_limit(120s)
   change = each(Change.all)
   with_store_for(change, () => check_all_or_nothing(change.command, reads: reads))
 }
