@@ -19,6 +19,15 @@ type Top = Int where 1 <= it <= 7
 
 data Entry { station: Station, week: NearWeek, amount: Amount? }
 
+// `table` has a row of six amounts for each week from the first.
+fn entries_of(table: [Amount?]) -> List<Entry> {
+  List.filled_by(table.size, at => Entry {
+    station: at % 6,
+    week: first_week + at / 6,
+    amount: table[at],
+  })
+}
+
 fn load(entries: [Entry]) {
   var weeks = Map<Week, List<Row>>()
   for entry in entries {
@@ -81,12 +90,7 @@ test "answers match ranking every week afresh" (
   ends: (NearWeek, NearWeek),
 ) {
   init(order, chosen.first_items(3))
-  var entries = List.filled_by(48, at => Entry {
-    station: at % 6,
-    week: first_week + at / 6,
-    amount: table[at],
-  })
-
+  var entries = entries_of(table)
   load(entries)
   for more in late {
     load(more)
@@ -141,4 +145,116 @@ test "only the weeks that undecided stations need are reranked, and each just on
 
   // To list the weeks, a still needs 63 and b 62.
   expect answer(snapshot, question, true).work == Work { ..decided, reranked_to_list: 2 }
+}
+
+// Runs a question, and returns the weeks whose readings it really read from the disk, in order.
+fn answer_and_reads(
+  snapshot: Snapshot,
+  question: Question,
+  lists_weeks: Bool,
+) -> (Answer, List<Week>) {
+  var week_at_offset = Map<Int, Week>()
+  for key in snapshot.keys() {
+    :readings(week) = key else continue
+    _ = database.read_ranking(snapshot, week)
+    week_at_offset[Disk.read_at.calls[Disk.read_at.calls.size - 1].args.at] = week
+  }
+
+  earlier = Disk.read_at.calls.size
+  found = answer(snapshot, question, lists_weeks)
+  (found, Disk.read_at.calls[earlier..].filter_map(call => week_at_offset.get(call.args.at)))
+}
+
+test "a week that several stations need is read once" {
+  question = Question { top: 2, period: those_weeks, needed: 3 }
+  expect answer_and_reads(four_weeks(), question, true).1 == [60, 61, 63, 62]
+}
+
+test "a week that was reranked for one station is tried first for the next" {
+  // a needs week 61. That settles b and c too, though week 60 is open for both of them.
+  init(:lowest, [1, 3])
+  load(entries_of([none, 0, 1, -1, none, none, 0, 0, 0, -1, none, none]))
+  question = Question { top: 2, period: Period { first: 60, last: 61 }, needed: 1 }
+  expect answer_and_reads(store.open("db"), question, false).1 == [61]
+}
+
+// What's known of a station's week, from the stored cutoffs and the weeks reranked so far. It's
+// none if the week is still open.
+fn model_knowledge(
+  entries: [Entry],
+  stored: [Top],
+  top: Int,
+  reranked: [Week],
+  station: Int,
+  week: Int,
+) -> Bool? {
+  if reranked.any(it => it == week) { return model_qualifies(entries, :lowest, top, station, week) }
+  if model_amount(entries, station, week) is none { return false }
+  for cutoff in stored {
+    is_inside = model_qualifies(entries, :lowest, cutoff, station, week)
+    if is_inside and cutoff <= top { return true }
+    if not is_inside and cutoff >= top { return false }
+  }
+
+  none
+}
+
+test "a week is read only if the answer still needs it, and the work is reported truly" (
+  chosen: List<Top>,
+  table: [Amount?; 48],
+  top: Top,
+) {
+  (stored, entries) = (chosen.first_items(2), entries_of(table))
+  init(:lowest, stored)
+  load(entries)
+  snapshot = store.open("db")
+  period = Period { first: first_week, last: last_week }
+  for needed in 1..=period.size() {
+    question = Question { top, period, needed }
+    (decided, to_decide) = answer_and_reads(snapshot, question, false)
+    (listed, reads) = answer_and_reads(snapshot, question, true)
+    expect reads.starts_with(to_decide)
+
+    var work = Work { reranked_to_decide: to_decide.size }
+    for station in 0..names.size {
+      (least, most) = model_bounds(entries, stored, top, [], station)
+      if least >= needed {
+        work.accepted += 1
+      } else if most < needed {
+        work.rejected += 1
+      } else {
+        work.undecided += 1
+      }
+    }
+
+    expect decided.work == work
+    expect listed.work == Work { ..work, reranked_to_list: reads.size - to_decide.size }
+
+    // A week that was read isn't open any more, so this also rules out a second read.
+    for at, week in reads {
+      expect any station in 0..names.size {
+        (least, most) = model_bounds(entries, stored, top, reads[..at], station)
+        is_wanted = if at < to_decide.size { least < needed <= most } else { needed <= least }
+        is_wanted and model_knowledge(entries, stored, top, reads[..at], station, week) is none
+      }
+    }
+  }
+}
+
+// The least and the most weeks that a station could have, by what's known.
+fn model_bounds(
+  entries: [Entry],
+  stored: [Top],
+  top: Int,
+  reranked: [Week],
+  station: Int,
+) -> (Int, Int) {
+  var least = 0, most = 0
+  for week in first_week..=last_week {
+    known = model_knowledge(entries, stored, top, reranked, station, week)
+    if known == true { least += 1 }
+    if known != false { most += 1 }
+  }
+
+  (least, most)
 }
