@@ -266,3 +266,122 @@ test "two commands at once act as if one ran after the other" with scenarios {
   change = each(Change.all)
   with_store_for(change, () => check_concurrent(first, change.command, reads: reads))
 }
+
+// The names are in byte order. Some differ only in case, or begin with another, or need quotes.
+const stations: List<Text> = ["Ayr", "Ayr, North", "Bude", "ayr", "Étain"]
+
+// Pages have 64 weeks. These lie at both ends of four pages, and leave a gap of a whole page.
+const marks = [0, 63, 64, 65, 127, 128, 191, 256, 319]
+
+type Station = Int where 0 <= it < 5
+type Mark = Int where 0 <= it < 9
+type Amount = Int where -1 <= it <= 2
+type Top = Int where 1 <= it <= 6
+type Quarters = Int where 1 <= it <= 4
+type Chosen = List<Top> where 1 <= it.size <= 3
+
+// A station's rows for one week, or for every week from one mark to another.
+data Rows { station: Station, from: Mark, to: Mark?, amount: Amount? }
+
+type Step = load(List<Rows>) | reindex(Chosen)
+type Steps = List<Step> where it.size <= 6
+
+// Ranks every week afresh. It shares only the names of weeks with the program.
+data Model { order: Order, amounts: Map<(Int, Int), Amount> = Map() }
+
+fn Model.qualifies(self, top: Int, station: Int, week: Int) -> Bool {
+  own = @amounts.get((station, week)) else return false
+  var rank = 1
+  for rival in 0..stations.size {
+    theirs = @amounts.get((rival, week)) else continue
+    if (@order is :lowest and theirs < own) or (@order is :highest and theirs > own) { rank += 1 }
+  }
+
+  rank <= top
+}
+
+fn Model.answer(self, top: Int, first: Int, last: Int, needed: Int) -> Text {
+  var out = "station,count,weeks\n"
+  for station in 0..stations.size {
+    var runs = List<(Int, Int)>(), count = 0
+    for week in first..=last {
+      if not @qualifies(top, station, week) { continue }
+      count += 1
+      if runs.last()?.1 == week - 1 {
+        runs[runs.size - 1].1 = week
+      } else {
+        runs.push((week, week))
+      }
+    }
+
+    weeks = runs.map(((from, to)) => {
+      if from == to { calendar.name(from) } else { "{calendar.name(from)}..{calendar.name(to)}" }
+    })
+
+    if count >= needed { out.add("{csv_name(station)},{count},{weeks.join(" ")}\n") }
+  }
+
+  out
+}
+
+// Takes the rows into the model, and returns them as CSV.
+fn Model.load(edit self, all_rows: [Rows]) -> Text {
+  var input = copy header
+  for rows in all_rows {
+    (first, last) = weeks_between(rows.from, rows.to else rows.from)
+    value = rows.amount.map(amount => "{amount}") else ""
+    for week in first..=last {
+      input.add("{csv_name(rows.station)},{calendar.name(week)},{value}\n")
+      match rows.amount {
+        some(amount) => @amounts[(rows.station, week)] = amount
+        none => _ = @amounts.swap_remove((rows.station, week))
+      }
+    }
+  }
+
+  input
+}
+
+fn csv_name(station: Int) -> Text {
+  if stations[station].has(',') { "\"{stations[station]}\"" } else { stations[station] }
+}
+
+fn weeks_between(a: Mark, b: Mark) -> (Int, Int) { (marks[min(a, b)], marks[max(a, b)]) }
+
+fn cutoffs_text(chosen: [Top]) -> Text { chosen.map(top => "{top}").join(",") }
+
+test "after any loads and reindexes, ask prints what ranking afresh would" (
+  order: Order,
+  chosen: Chosen,
+  steps: Steps,
+  ends: (Mark, Mark),
+  quarters: Quarters,
+) with scenarios {
+  set_time_limit(120s)
+  scenarios.run(main, autostart: false, () => {
+    expect_output("init db --cutoffs {cutoffs_text(chosen)} --leaders {order}", "")
+    var model = Model { order }
+    for step in steps {
+      match step {
+        :load(rows) => expect_output("load db", "", input: model.load(rows))
+        :reindex(cutoffs) => expect_output("reindex db {cutoffs_text(cutoffs)}", "")
+      }
+
+      expect run_command("check db").exit_code == 0
+    }
+
+    (first, last) = weeks_between(ends.0, ends.1)
+    period = "--from {calendar.name(first)} --to {calendar.name(last)}"
+    for top in 1..=5 {
+      expect_output(
+        "ask db --top {top} {period} --at-least {quarters}/4",
+        model.answer(top, first, last, ((last - first + 1) * quarters).ceil_div(4)),
+      )
+
+      expect_output(
+        "ask db --top {top} --from 0001-W01 --to {calendar.name(330)} --at-least 1",
+        model.answer(top, 0, 330, 1),
+      )
+    }
+  })
+}
