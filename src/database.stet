@@ -173,6 +173,8 @@ fn register(edit transaction: Transaction, names: [Text]) -> List<StationId> {
 }
 
 fn write_ranking(edit transaction: Transaction, week: Week, ranking: Ranking) {
+  proved require ranking.has_no_repeats()
+
   if ranking.readings.is_empty() {
     transaction.remove(:readings(week))
   } else {

@@ -30,6 +30,33 @@ pub spec fn Ranking.is_inside(self, station: Int, cutoff: Int) -> Bool {
   }
 }
 
+// No station has two readings. It isn't a claim on the type, which every read of a block would
+// test.
+pub spec fn Ranking.has_no_repeats(self) -> Bool {
+  @readings.all_distinct(reading => reading.station)
+}
+
+pub spec fn Ranking.score_of(self, station: Int) -> Int? {
+  @readings.first_where(reading => reading.station == station)?.score
+}
+
+// A station's last revision stands. With none, it keeps the score that it `had`.
+pub spec fn score_after(had: Int?, station: Int, revisions: [Revision]) -> Int? {
+  last = revisions.last() else return had
+  if last.station == station {
+    last.score
+  } else {
+    score_after(had, station, revisions[..revisions.size - 1])
+  }
+}
+
+// Whether this has just the readings that `revisions` leave of those in `earlier`.
+pub spec fn Ranking.follows(self, earlier: Ranking, revisions: [Revision]) -> Bool {
+  every station: StationId {
+    @score_of(station) == score_after(earlier.score_of(station), station, revisions)
+  }
+}
+
 pub fn Ranking.rank(self, score: Int) -> Int {
   claim result == @rank_of(score)
 
@@ -61,8 +88,17 @@ fn Ranking.count_inside(self, cutoff: Int) -> Size {
 
 // Applies the revisions in order, so a station's last one stands.
 pub fn Ranking.revised(self, revisions: [Revision]) -> Ranking {
+  claim result.has_no_repeats()
+  claim if @has_no_repeats() { result.follows(self, revisions) }
+
   var scores = Map.of(@readings, reading => (reading.station, reading.score))
-  for revision in revisions {
+  for at, revision in revisions {
+    invariant if @has_no_repeats() {
+      every station: StationId {
+        scores.get(station) == score_after(@score_of(station), station, revisions[..at])
+      }
+    }
+
     match revision.score {
       some(score) => scores[revision.station] = score
       none => _ = scores.swap_remove(revision.station)
@@ -77,7 +113,7 @@ pub fn Ranking.revised(self, revisions: [Revision]) -> Ranking {
 // Stations with the same reading are in or out together, whatever the cutoff.
 pub proof fn ties_share_a_rank(ranking: Ranking, a: Reading, b: Reading, cutoff: Int) {
   require ranking.readings.has(a), ranking.readings.has(b), a.score == b.score
-  require ranking.readings.all(each_one => each_one.station != a.station or each_one == a)
+  require ranking.has_no_repeats()
   claim if ranking.leaders(cutoff).has(a.station) { ranking.leaders(cutoff).has(b.station) }
 }
 
@@ -91,4 +127,31 @@ pub proof fn no_reading_no_rank(ranking: Ranking, station: StationId, cutoff: In
 pub proof fn cutoffs_nest(ranking: Ranking, station: StationId, narrow: Int, wide: Int) {
   require narrow <= wide
   claim if ranking.leaders(narrow).has(station) { ranking.leaders(wide).has(station) }
+}
+
+// Ranks depend on the scores alone, and not on when or in what order the readings came.
+pub proof fn only_scores_matter(late: Ranking, on_time: Ranking, station: StationId, cutoff: Int) {
+  require late.has_no_repeats(), on_time.has_no_repeats()
+  require every who: StationId { late.score_of(who) == on_time.score_of(who) }
+  claim late.is_inside(station, cutoff) == on_time.is_inside(station, cutoff)
+
+  if late.score_of(station) is some(score) {
+    ranks_no_worse(late, on_time, score)
+    ranks_no_worse(on_time, late, score)
+  }
+}
+
+proof fn ranks_no_worse(a: Ranking, b: Ranking, score: Int) {
+  require a.has_no_repeats()
+  require every who: StationId { a.score_of(who) == b.score_of(who) }
+  claim a.rank_of(score) <= b.rank_of(score)
+
+  prove every reading in a.readings { a.score_of(reading.station) == reading.score }
+  prove every reading in a.readings { b.readings.has(reading) }
+
+  pigeonhole(
+    a.readings.filter(reading => reading.score < score),
+    reading => reading,
+    b.readings.filter(reading => reading.score < score),
+  )
 }
