@@ -2,6 +2,7 @@
 import bytes { Bytes }
 import ./batch { Batch }
 import ./calendar { Period, Week }
+import ./contents { Contents }
 import ./cutoffs { Cutoff }
 import ./page
 import ./page { Page, Span }
@@ -35,6 +36,17 @@ fn read_page(snapshot: Snapshot, cutoff: Cutoff, span: Span) -> Page {
   snapshot.get<Page>(:page(cutoff, span)) else Page.new()
 }
 
+// Whether every block that has been read so far is what a store with these contents would have.
+// Nothing is assumed of a page whose cutoff isn't stored.
+pub spec fn reads_agree(contents: Contents) -> Bool {
+  (every read_settings(_) returned settings { settings == contents.settings })
+    and (every read_names(_) returned names { names == contents.names })
+    and (every read_ranking(_, week) returned ranking { ranking == contents.ranking(week) })
+    and (every read_page(_, cutoff, span) returned stored {
+      not contents.settings.cutoffs.has(cutoff) or contents.has_page(cutoff, span, stored)
+    })
+}
+
 // Joins up each station's stretches from the pages that overlap `period`. They may run past its
 // ends.
 pub fn read_stretches(
@@ -42,11 +54,28 @@ pub fn read_stretches(
   cutoff: Cutoff,
   period: Period,
 ) -> Map<StationId, Stretches> {
-  var joined = Map<StationId, Stretches>()
-  for span in page.span_of(period.first)..=page.span_of(period.last) {
-    for station, stretches in read_page(snapshot, cutoff, span).stations {
-      joined.get_or_insert(station, Stretches.new()).append(stretches)
+  claim every contents: Contents {
+    if succeeds and reads_agree(contents) and contents.settings.cutoffs.has(cutoff) {
+      every station: StationId, week: Week {
+        not period.has(week)
+          or page.holds(result, station, week) == contents.is_inside(station, cutoff, week)
+      }
     }
+  }
+
+  var joined = Map<StationId, Stretches>()
+  for span in page.span_of(period.first)..page.span_of(period.last) + 1 {
+    invariant every contents: Contents {
+      if reads_agree(contents) and contents.settings.cutoffs.has(cutoff) {
+        every station: StationId, week: Week {
+          not period.has(week)
+            or page.holds(joined, station, week)
+              == (page.span_of(week) < span and contents.is_inside(station, cutoff, week))
+        }
+      }
+    }
+
+    read_page(snapshot, cutoff, span).append_to(edit joined)
   }
 
   joined

@@ -28,8 +28,28 @@ pub Page is Equal
 
 pub fn Page.new() -> Page { Page {} }
 
+pub spec fn holds(stations: Map<StationId, Stretches>, station: StationId, week: Int) -> Bool {
+  stations.get(station) is some(stretches) and stretches.holds(week)
+}
+
 pub spec fn Page.holds(self, station: StationId, week: Int) -> Bool {
-  @stations.get(station) is some(stretches) and stretches.holds(week)
+  holds(@stations, station, week)
+}
+
+// Adds each station's stretches to those that it has from earlier pages.
+pub fn Page.append_to(self, edit joined: Map<StationId, Stretches>) {
+  claim every station: StationId, week: Int {
+    holds(joined, station, week) == (holds(old joined, station, week) or @holds(station, week))
+  }
+
+  for station, stretches in @stations {
+    invariant every who: StationId, week: Int {
+      holds(joined, who, week)
+        == (holds(old joined, who, week) or (@holds(who, week) and not _rest.has(who)))
+    }
+
+    joined.get_or_insert(station, Stretches.new()).append(stretches)
+  }
 }
 
 // Makes `leaders` the stations that are inside the cutoff in `week`.

@@ -1,0 +1,27 @@
+// What a store holds, as claims see it. The program never builds one of these.
+//
+// A proof can't know what's in a file. So a claim about a store is made for every Contents, on the
+// condition that the blocks which were read agree with it (`database.reads_agree`).
+import ./calendar { Period, Week }
+import ./page
+import ./page { Page }
+import ./ranking { Ranking, StationId }
+import ./settings { Settings }
+
+// It has no stretches, since those have to follow from the rankings.
+pub data Contents { settings: Settings, names: List<Text>, rankings: Map<Week, Ranking> }
+
+pub spec fn Contents.ranking(self, week: Int) -> Ranking { @rankings.get(week) else Ranking.new() }
+
+// What ranking the week afresh would find.
+pub spec fn Contents.is_inside(self, station: Int, cutoff: Int, week: Int) -> Bool {
+  @ranking(week).is_inside(station, cutoff)
+}
+
+// Whether `stored` has just the stretches that ranking each week of its span afresh would give.
+pub spec fn Contents.has_page(self, cutoff: Int, span: Int, stored: Page) -> Bool {
+  every station: StationId, week: Week {
+    stored.holds(station, week)
+      == (page.span_of(week) == span and @is_inside(station, cutoff, week))
+  }
+}
