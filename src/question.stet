@@ -1,11 +1,11 @@
 // Answers a question from the stored stretches, and reranks only the weeks that they leave open.
-import bitset { BitSet }
 import ./bracket { Bracket }
 import ./calendar { Period, Week }
 import ./cutoffs
 import ./cutoffs { Cutoff }
 import ./database
 import ./ranking { StationId }
+import ./reranker { Reranker }
 import ./store { Snapshot }
 import ./stretches { Stretches }
 
@@ -27,21 +27,10 @@ pub data Work {
 // The winners are in order of name. `inner` and `outer` are the stored cutoffs that were used.
 pub data Answer { winners: List<Winner>, inner: Cutoff?, outer: Cutoff, work: Work }
 
-// Remembers each week's leaders, so that no week is read or ranked twice.
-type Reranker { top: Cutoff, leaders: Map<Week, BitSet> = Map(), done: BitSet = BitSet.new() }
-
-fn Reranker.is_inside(edit self, snapshot: Snapshot, station: StationId, week: Week) -> Bool {
-  if @done.add(week) {
-    @leaders[week] = BitSet.of(database.read_ranking(snapshot, week).leaders(@top))
-  }
-
-  @leaders[week].has(station)
-}
-
 pub fn answer(snapshot: Snapshot, question: Question, lists_weeks: Bool) -> Answer {
   names = database.read_names(snapshot)
   (inner, outer) = cutoffs.nearest(database.read_settings(snapshot).cutoffs, question.top)
-  var reranker = Reranker { top: question.top }, work = Work {}
+  var reranker = Reranker.new(question.top), work = Work {}
   var qualified = List<(StationId, Bracket)>()
   for station, bracket in read_brackets(snapshot, names.size, inner, outer, question.period) {
     match bracket.bounds().verdict(question.needed) {
@@ -59,7 +48,7 @@ pub fn answer(snapshot: Snapshot, question: Question, lists_weeks: Bool) -> Answ
     if qualifies { qualified.push((station, bracket)) }
   }
 
-  work.reranked_to_decide = reranker.leaders.size
+  work.reranked_to_decide = reranker.reranks()
   var winners = List<Winner>()
   for (station, bracket) in qualified {
     var winner = Winner { name: names[station], weeks: none }
@@ -70,7 +59,7 @@ pub fn answer(snapshot: Snapshot, question: Question, lists_weeks: Bool) -> Answ
     winners.push(winner)
   }
 
-  work.reranked_to_list = reranker.leaders.size - work.reranked_to_decide
+  work.reranked_to_list = reranker.reranks() - work.reranked_to_decide
   winners.sort_by(winner => winner.name[..])
   Answer { winners, inner, outer, work }
 }
