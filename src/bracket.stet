@@ -1,12 +1,16 @@
 // Settles one station's part in a question from the stretches at the two nearest stored cutoffs.
-// Whatever those leave open, it asks of its caller, who reranks that week.
-import bitset { BitSet }
+// A week that those leave open is reranked.
 import ./calendar { Period, Week }
+import ./contents { Contents }
+import ./database
+import ./ranking { StationId }
+import ./reranker { Reranker }
+import ./store { Snapshot }
 import ./stretches { Stretches }
 
 // `inner` has the station's weeks inside a cutoff that's at most the question's, so they all
 // qualify. `outer` has those inside one that's at least the question's, so no others do.
-pub data Bracket { period: Period, inner: Stretches, outer: Stretches }
+pub data Bracket { station: StationId, period: Period, inner: Stretches, outer: Stretches }
 
 // The least and the most that a station's count of qualifying weeks can be.
 pub data Bounds { least: Int, most: Int }
@@ -25,19 +29,15 @@ pub fn Bounds.verdict(self, needed: Int) -> Verdict {
   if @least >= needed { :accepted } else if @most < needed { :rejected } else { :undecided }
 }
 
-// Whether the bracket is right about the weeks in which the station is inside the question's
-// cutoff.
-pub spec fn Bracket.encloses(self, is_inside: fn(Week) -> Bool) -> Bool {
+// Whether the bracket is right about the weeks in which the station is inside the cutoff `top`.
+pub spec fn Bracket.encloses(self, contents: Contents, top: Int) -> Bool {
   every week in @period.first..=@period.last {
-    (not @inner.holds(week) or is_inside(week)) and (not is_inside(week) or @outer.holds(week))
+    if contents.is_inside(@station, top, week) {
+      @outer.holds(week)
+    } else {
+      not @inner.holds(week)
+    }
   }
-}
-
-// What ranking every week from `first` to `last` afresh would count.
-pub spec fn count_inside(first: Week, last: Week, is_inside: fn(Week) -> Bool) -> Int {
-  decreases last
-
-  Int(is_inside(last)) + if last > first { count_inside(first, last - 1, is_inside) } else { 0 }
 }
 
 pub fn Bracket.bounds(self) -> Bounds {
@@ -61,45 +61,85 @@ fn Bracket.open_weeks(self) -> List<Week> {
   open
 }
 
-// Whether the station has `needed` qualifying weeks. It asks `is_inside` about open weeks only
-// until the bounds settle that, and starts with those that were `reranked` already, which cost
-// nothing.
-pub fn Bracket.qualifies<E>(
-  self,
-  needed: Int,
-  reranked: BitSet,
-  is_inside: fn(Week) -> Bool fails E,
-) -> Bool {
-  claim if succeeds and @encloses(is_inside) {
-    result == (count_inside(@period.first, @period.last, is_inside) >= needed)
+// Whether the station has `needed` qualifying weeks. It reranks open weeks only until the bounds
+// settle that, and starts with those that were reranked already, which cost nothing.
+pub fn Bracket.qualifies(self, needed: Int, snapshot: Snapshot, edit reranker: Reranker) -> Bool {
+  spec top = old reranker.top
+  claim reranker.top == top
+  claim every contents: Contents {
+    if succeeds
+        and database.reads_agree(contents)
+        and (old reranker).agrees(contents)
+        and @encloses(contents, top) {
+      reranker.agrees(contents)
+        and result == (contents.count_inside(@station, top, @period) >= needed)
+    }
   }
 
   var bounds = @bounds()
-  proof open_weeks_make_up_the_gap(self, @period.last, is_inside)
+  prove every contents: Contents {
+    if @encloses(contents, top) {
+      bounds.least <= contents.count_inside(@station, top, @period) <= bounds.most
+    }
+  } by {
+    open_weeks_make_up_the_gap(self, @period.last, contents, top)
+  }
+
   if bounds.verdict(needed) is :undecided {
     open = @open_weeks()
-    ordered = open.filter(week => reranked.has(week)) + open.filter(week => not reranked.has(week))
-    proof order_is_irrelevant(open, week => reranked.has(week), is_inside)
+    ordered = open.filter(week => reranker.done.has(week))
+      + open.filter(week => not reranker.done.has(week))
+    prove every contents: Contents {
+      if @encloses(contents, top) {
+        bounds.least + ordered.count(week => contents.is_inside(@station, top, week))
+            == contents.count_inside(@station, top, @period)
+          and bounds.most == bounds.least + ordered.size
+      }
+    } by {
+      open_weeks_make_up_the_gap(self, @period.last, contents, top)
+      order_is_irrelevant(
+        open,
+        week => reranker.done.has(week),
+        week => contents.is_inside(@station, top, week),
+      )
+    }
+
     for at, week in ordered {
-      invariant if @encloses(is_inside) {
-        bounds.least + ordered[at..].count(is_inside)
-            == count_inside(@period.first, @period.last, is_inside)
-          and bounds.most == bounds.least + ordered.size - at
+      invariant reranker.top == top
+      invariant every contents: Contents {
+        if database.reads_agree(contents)
+            and (old reranker).agrees(contents)
+            and @encloses(contents, top) {
+          reranker.agrees(contents)
+            and bounds.least
+                + ordered[at..].count(later => contents.is_inside(@station, top, later))
+              == contents.count_inside(@station, top, @period)
+            and bounds.most == bounds.least + ordered.size - at
+        }
       }
 
       if bounds.verdict(needed) is not :undecided { break }
-      if is_inside(week) { bounds.least += 1 } else { bounds.most -= 1 }
+      if reranker.is_inside(snapshot, @station, week) {
+        bounds.least += 1
+      } else {
+        bounds.most -= 1
+      }
     }
   }
 
   bounds.verdict(needed) is :accepted
 }
 
-// All of the station's qualifying weeks. It asks `is_inside` about the open ones.
-pub fn Bracket.qualifying_weeks<E>(self, is_inside: fn(Week) -> Bool fails E) -> Stretches {
-  claim if succeeds and @encloses(is_inside) {
-    every week: Week {
-      result.holds(week) == (@period.has(week) and is_inside(week))
+// All of the station's qualifying weeks. It reranks the open ones.
+pub fn Bracket.qualifying_weeks(self, snapshot: Snapshot, edit reranker: Reranker) -> Stretches {
+  spec top = old reranker.top
+  claim reranker.top == top
+  claim every contents: Contents {
+    if succeeds
+        and database.reads_agree(contents)
+        and (old reranker).agrees(contents)
+        and @encloses(contents, top) {
+      reranker.agrees(contents) and contents.has_weeks(@station, top, @period, result)
     }
   }
 
@@ -110,19 +150,26 @@ pub fn Bracket.qualifying_weeks<E>(self, is_inside: fn(Week) -> Bool fails E) ->
   }
 
   for at, week in possible {
-    invariant every other: Week {
-      qualifying.holds(other)
-        == (possible[..at].has(other) and (@inner.holds(other) or is_inside(other)))
+    invariant reranker.top == top
+    invariant every contents: Contents {
+      if database.reads_agree(contents)
+          and (old reranker).agrees(contents)
+          and @encloses(contents, top) {
+        reranker.agrees(contents) and every other: Week {
+          qualifying.holds(other)
+            == (possible[..at].has(other) and contents.is_inside(@station, top, other))
+        }
+      }
     }
 
-    if @inner.has(week) or is_inside(week) { qualifying.add(week) }
+    if @inner.has(week) or reranker.is_inside(snapshot, @station, week) { qualifying.add(week) }
   }
 
   qualifying
 }
 
 // Ranking afresh counts the inner weeks, and those of the open weeks that qualify.
-proof fn open_weeks_make_up_the_gap(bracket: Bracket, last: Week, is_inside: fn(Week) -> Bool) {
+proof fn open_weeks_make_up_the_gap(bracket: Bracket, last: Week, contents: Contents, top: Int) {
   require bracket.period.first <= last <= bracket.period.last
   decreases last
 
@@ -130,13 +177,13 @@ proof fn open_weeks_make_up_the_gap(bracket: Bracket, last: Week, is_inside: fn(
   spec open =
     weeks.filter(week => bracket.outer.holds(week)).filter(week => not bracket.inner.holds(week))
   spec sure = weeks.count(week => bracket.inner.holds(week))
-  claim if bracket.encloses(is_inside) {
-    count_inside(bracket.period.first, last, is_inside)
-        == sure + open.count(week => is_inside(week))
+  claim if bracket.encloses(contents, top) {
+    weeks.count(week => contents.is_inside(bracket.station, top, week))
+        == sure + open.count(week => contents.is_inside(bracket.station, top, week))
       and weeks.count(week => bracket.outer.holds(week)) == sure + open.size
   }
 
-  if last > bracket.period.first { open_weeks_make_up_the_gap(bracket, last - 1, is_inside) }
+  if last > bracket.period.first { open_weeks_make_up_the_gap(bracket, last - 1, contents, top) }
 }
 
 // Trying some weeks ahead of the others changes no count.

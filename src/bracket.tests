@@ -1,3 +1,11 @@
+import system { FakeDisk }
+import ./batch { Batch, Row }
+import ./cutoffs { any_rank }
+import ./settings { Settings }
+import ./store
+
+with Fs, Disk, FileInfo, FileControl = FakeDisk.new()
+
 // What the bracket knows about a week, and for an open one, what a rerank would find.
 table Standing | is_inner: Bool | is_outer: Bool | qualifies: Bool {
   sure_in      | true           | true           | true
@@ -8,6 +16,18 @@ table Standing | is_inner: Bool | is_outer: Bool | qualifies: Bool {
 
 type History = List<Standing> where 1 <= it.size <= 40
 
+// Makes a store whose one station has a reading, and so leads, in just the weeks that qualify.
+fn store_of(history: [Standing]) -> Snapshot {
+  var weeks = Map<Week, List<Row>>()
+  for week, standing in history {
+    if standing.qualifies { weeks[week] = [Row { station: 0, value: 0 }] }
+  }
+
+  database.init("db", Settings { order: :lowest, cutoffs: [any_rank] })
+  database.load("db", Batch { names: ["Ayr"], weeks })
+  store.open("db")
+}
+
 fn bracket_of(history: [Standing]) -> Bracket {
   var inner = Stretches.new(), outer = Stretches.new()
   for week, standing in history {
@@ -15,34 +35,38 @@ fn bracket_of(history: [Standing]) -> Bracket {
     if standing.is_outer { outer.add(week) }
   }
 
-  Bracket { period: Period { first: 0, last: history.size - 1 }, inner, outer }
+  Bracket { station: 0, period: Period { first: 0, last: history.size - 1 }, inner, outer }
 }
 
-// Returns the verdict, and the weeks that were asked about on the way to it.
-fn settle(history: [Standing], needed: Int, reranked: BitSet = BitSet.new()) -> (Bool, List<Week>) {
-  var asked = List<Week>()
-  qualifies = bracket_of(history).qualifies(needed, reranked, week => {
-    asked.push(week)
-    history[week].qualifies
-  })
-
-  (qualifies, asked)
+// Returns the verdict, and the weeks that were newly reranked on the way to it.
+fn settle(
+  history: [Standing],
+  snapshot: Snapshot,
+  needed: Int,
+  reranked: [Week] = [],
+) -> (Bool, List<Week>) {
+  var reranker = Reranker.new(1)
+  for week in reranked { _ = reranker.is_inside(snapshot, 0, week) }
+  qualifies = bracket_of(history).qualifies(needed, snapshot, edit reranker)
+  (qualifies, copy reranker.weeks()[reranked.size..])
 }
 
 test "bounds that settle the question rerank nothing" {
   history: List<Standing> = [:sure_in, :open_in, :sure_in, :sure_out]
-  expect settle(history, 2) == (true, [])
-  expect settle(history, 4) == (false, [])
-  expect settle(history, 3) == (true, [1])
+  snapshot = store_of(history)
+  expect settle(history, snapshot, 2) == (true, [])
+  expect settle(history, snapshot, 4) == (false, [])
+  expect settle(history, snapshot, 3) == (true, [1])
 }
 
 test "weeks that were reranked already are tried first" {
-  expect settle([:open_in, :open_out, :open_in], 1, BitSet.of([2])) == (true, [2])
+  history: List<Standing> = [:open_in, :open_out, :open_in]
+  expect settle(history, store_of(history), 1, [2]) == (true, [])
 }
 
 test "a week is asked about only while it could change the verdict" (history: History, pick: u8) {
   needed = 1 + Int(pick) % history.size
-  (qualifies, asked) = settle(history, needed)
+  (qualifies, asked) = settle(history, store_of(history), needed)
   expect qualifies == (history.count(standing => standing.qualifies) >= needed)
 
   var known = copy history
@@ -55,12 +79,8 @@ test "a week is asked about only while it could change the verdict" (history: Hi
 
 test "listing asks only about the open weeks" {
   history: List<Standing> = [:sure_in, :open_in, :open_out, :sure_out, :sure_in]
-  var asked = List<Week>()
-  weeks = bracket_of(history).qualifying_weeks(week => {
-    asked.push(week)
-    history[week].qualifies
-  })
-
+  var reranker = Reranker.new(1)
+  weeks = bracket_of(history).qualifying_weeks(store_of(history), edit reranker)
   expect "{weeks}" == "0001-W01..0001-W02 0001-W05"
-  expect asked == [1, 2]
+  expect reranker.weeks() == [1, 2]
 }

@@ -7,6 +7,7 @@ import ./page
 import ./page { Page }
 import ./ranking { Ranking, StationId }
 import ./settings { Settings }
+import ./stretches { Stretches }
 
 // It has no stretches, since those have to follow from the rankings.
 pub data Contents { settings: Settings, names: List<Text>, rankings: Map<Week, Ranking> }
@@ -16,6 +17,23 @@ pub spec fn Contents.ranking(self, week: Int) -> Ranking { @rankings.get(week) e
 // What ranking the week afresh would find.
 pub spec fn Contents.is_inside(self, station: Int, cutoff: Int, week: Int) -> Bool {
   @ranking(week).is_inside(station, cutoff)
+}
+
+pub spec fn Contents.count_inside(self, station: Int, cutoff: Int, period: Period) -> Int {
+  period.weeks().count(week => @is_inside(station, cutoff, week))
+}
+
+// Whether `weeks` are just those of the period in which the station is inside the cutoff.
+pub spec fn Contents.has_weeks(
+  self,
+  station: Int,
+  cutoff: Int,
+  period: Period,
+  weeks: Stretches,
+) -> Bool {
+  every week: Week {
+    weeks.holds(week) == (period.has(week) and @is_inside(station, cutoff, week))
+  }
 }
 
 // Whether `stored` has just the stretches that ranking each week of its span afresh would give.

@@ -31,35 +31,29 @@ pub fn answer(snapshot: Snapshot, question: Question, lists_weeks: Bool) -> Answ
   names = database.read_names(snapshot)
   (inner, outer) = cutoffs.nearest(database.read_settings(snapshot).cutoffs, question.top)
   var reranker = Reranker.new(question.top), work = Work {}
-  var qualified = List<(StationId, Bracket)>()
-  for station, bracket in read_brackets(snapshot, names.size, inner, outer, question.period) {
+  var qualified = List<Bracket>()
+  for bracket in read_brackets(snapshot, names.size, inner, outer, question.period) {
     match bracket.bounds().verdict(question.needed) {
       :accepted => work.accepted += 1
       :rejected => work.rejected += 1
       :undecided => work.undecided += 1
     }
 
-    reranked = copy reranker.done
-    qualifies = bracket.qualifies(
-      question.needed,
-      reranked,
-      week => reranker.is_inside(snapshot, station, week),
-    )
-    if qualifies { qualified.push((station, bracket)) }
+    if bracket.qualifies(question.needed, snapshot, edit reranker) { qualified.push(bracket) }
   }
 
-  work.reranked_to_decide = reranker.reranks()
+  work.reranked_to_decide = reranker.weeks().size
   var winners = List<Winner>()
-  for (station, bracket) in qualified {
-    var winner = Winner { name: names[station], weeks: none }
+  for bracket in qualified {
+    var winner = Winner { name: names[bracket.station], weeks: none }
     if lists_weeks {
-      winner.weeks = bracket.qualifying_weeks(week => reranker.is_inside(snapshot, station, week))
+      winner.weeks = bracket.qualifying_weeks(snapshot, edit reranker)
     }
 
     winners.push(winner)
   }
 
-  work.reranked_to_list = reranker.reranks() - work.reranked_to_decide
+  work.reranked_to_list = reranker.weeks().size - work.reranked_to_decide
   winners.sort_by(winner => winner.name[..])
   Answer { winners, inner, outer, work }
 }
@@ -72,8 +66,13 @@ fn read_brackets(
   outer: Cutoff,
   period: Period,
 ) -> List<Bracket> {
-  var brackets =
-    List.filled(station_count, Bracket { period, inner: Stretches.new(), outer: Stretches.new() })
+  var brackets = List.filled_by(station_count, station => Bracket {
+    station,
+    period,
+    inner: Stretches.new(),
+    outer: Stretches.new(),
+  })
+
   for station, stretches in database.read_stretches(snapshot, outer, period) {
     brackets[station].outer = stretches
   }

@@ -24,7 +24,8 @@ pub spec fn Reranker.agrees(self, contents: Contents) -> Bool {
   }
 }
 
-pub fn Reranker.reranks(self) -> Size { @leaders.size }
+// The weeks that it has reranked, in the order that it did them.
+pub fn Reranker.weeks(self) -> List<Week> { @leaders.keys() }
 
 pub fn Reranker.is_inside(edit self, snapshot: Snapshot, station: StationId, week: Week) -> Bool {
   claim @top == old @top
