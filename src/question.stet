@@ -1,9 +1,11 @@
 // Answers a question from the stored stretches, and reranks only the weeks that they leave open.
 import ./bracket { Bracket }
 import ./calendar { Period, Week }
+import ./contents { Contents }
 import ./cutoffs
 import ./cutoffs { Cutoff }
 import ./database
+import ./page
 import ./ranking { StationId }
 import ./reranker { Reranker }
 import ./store { Snapshot }
@@ -13,7 +15,7 @@ import ./stretches { Stretches }
 pub data Question { top: Cutoff, period: Period, needed: Int } where needed >= 1
 
 // `weeks` is none unless the weeks were asked for.
-pub data Winner { name: Text, weeks: Stretches? }
+pub data Winner { station: StationId, name: Text, weeks: Stretches? }
 
 // How an answer was found. The first three count stations by the verdict of their stored bounds.
 pub data Work {
@@ -27,27 +29,84 @@ pub data Work {
 // The winners are in order of name. `inner` and `outer` are the stored cutoffs that were used.
 pub data Answer { winners: List<Winner>, inner: Cutoff?, outer: Cutoff, work: Work }
 
+// Whether the station would win if every week were ranked afresh.
+spec fn Question.admits(self, contents: Contents, station: Int) -> Bool {
+  contents.count_inside(station, @top, @period) >= @needed
+}
+
+spec fn Winner.is_right(self, contents: Contents, question: Question, lists_weeks: Bool) -> Bool {
+  contents.names.get(@station) == @name and match @weeks {
+    some(weeks) =>
+      lists_weeks and contents.has_weeks(@station, question.top, question.period, weeks)
+    none => not lists_weeks
+  }
+}
+
 pub fn answer(snapshot: Snapshot, question: Question, lists_weeks: Bool) -> Answer {
+  claim never uses files except [files.read]
+
+  // The winners, and their weeks, are those of ranking every week afresh.
+  claim every contents: Contents {
+    if succeeds and database.reads_agree(contents) {
+      (every station in 0..contents.names.size {
+        result.winners.any(winner => winner.station == station)
+          == question.admits(contents, station)
+      }) and result.winners.all(winner => winner.is_right(contents, question, lists_weeks))
+    }
+  }
+
+  // Each is listed once, in order of name.
+  claim if succeeds {
+    result.winners.all_distinct(winner => winner.station)
+      and result.winners.sorted((a, b) => a.name < b.name)
+  }
+
   names = database.read_names(snapshot)
   (inner, outer) = cutoffs.nearest(database.read_settings(snapshot).cutoffs, question.top)
+  brackets = read_brackets(snapshot, names.size, inner, outer, question.period)
   var reranker = Reranker.new(question.top), work = Work {}
-  var qualified = List<Bracket>()
-  for bracket in read_brackets(snapshot, names.size, inner, outer, question.period) {
+  var qualified = List<StationId>()
+  prove every contents: Contents {
+    if database.reads_agree(contents) {
+      brackets.all(bracket => bracket.encloses(contents, question.top))
+    }
+  }
+
+  for station, bracket in brackets {
+    invariant reranker.top == question.top
+    invariant qualified.all(it => it < station) and qualified.all_distinct(it => it)
+    invariant every contents: Contents {
+      if database.reads_agree(contents) {
+        reranker.agrees(contents) and every earlier in 0..station {
+          qualified.has(earlier) == question.admits(contents, earlier)
+        }
+      }
+    }
+
     match bracket.bounds().verdict(question.needed) {
       :accepted => work.accepted += 1
       :rejected => work.rejected += 1
       :undecided => work.undecided += 1
     }
 
-    if bracket.qualifies(question.needed, snapshot, edit reranker) { qualified.push(bracket) }
+    if bracket.qualifies(question.needed, snapshot, edit reranker) { qualified.push(station) }
   }
 
   work.reranked_to_decide = reranker.weeks().size
   var winners = List<Winner>()
-  for bracket in qualified {
-    var winner = Winner { name: names[bracket.station], weeks: none }
+  for at, station in qualified {
+    invariant reranker.top == question.top
+    invariant winners.size == at and every i in 0..at { winners[i].station == qualified[i] }
+    invariant every contents: Contents {
+      if database.reads_agree(contents) {
+        reranker.agrees(contents)
+          and winners.all(winner => winner.is_right(contents, question, lists_weeks))
+      }
+    }
+
+    var winner = Winner { station, name: names[station], weeks: none }
     if lists_weeks {
-      winner.weeks = bracket.qualifying_weeks(snapshot, edit reranker)
+      winner.weeks = brackets[station].qualifying_weeks(snapshot, edit reranker)
     }
 
     winners.push(winner)
@@ -66,6 +125,27 @@ fn read_brackets(
   outer: Cutoff,
   period: Period,
 ) -> List<Bracket> {
+  claim if succeeds {
+    result.size == station_count and every station, bracket in result {
+      bracket.station == station and bracket.period == period
+    }
+  }
+
+  claim every contents: Contents {
+    if succeeds
+        and database.reads_agree(contents)
+        and contents.settings.cutoffs.has(outer)
+        and (inner is none or contents.settings.cutoffs.has(inner else outer)) {
+      every station, bracket in result {
+        every week in period.first..=period.last {
+          bracket.outer.holds(week) == contents.is_inside(station, outer, week)
+            and bracket.inner.holds(week)
+              == (inner is some(cutoff) and contents.is_inside(station, cutoff, week))
+        }
+      }
+    }
+  }
+
   var brackets = List.filled_by(station_count, station => Bracket {
     station,
     period,
@@ -73,14 +153,34 @@ fn read_brackets(
     outer: Stretches.new(),
   })
 
-  for station, stretches in database.read_stretches(snapshot, outer, period) {
+  outers = database.read_stretches(snapshot, outer, period)
+  for station, stretches in outers {
+    invariant brackets.size == station_count
+    invariant every who, bracket in brackets {
+      bracket.station == who
+        and bracket.period == period
+        and bracket.inner.is_empty()
+        and every week: Week {
+          bracket.outer.holds(week) == (page.holds(outers, who, week) and not _rest.has(who))
+        }
+    }
+
     brackets[station].outer = stretches
   }
 
   if inner == outer {
     for edit bracket in brackets { bracket.inner = bracket.outer }
   } else if inner is some(cutoff) {
-    for station, stretches in database.read_stretches(snapshot, cutoff, period) {
+    inners = database.read_stretches(snapshot, cutoff, period)
+    for station, stretches in inners {
+      invariant brackets.size == station_count
+      invariant every who, bracket in brackets {
+        bracket.station == who and bracket.period == period and every week: Week {
+          bracket.outer.holds(week) == page.holds(outers, who, week)
+            and bracket.inner.holds(week) == (page.holds(inners, who, week) and not _rest.has(who))
+        }
+      }
+
       brackets[station].inner = stretches
     }
   }
