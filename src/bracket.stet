@@ -47,6 +47,11 @@ pub fn Bracket.bounds(self) -> Bounds {
   Bounds { least: @inner.count_in(@period), most: @outer.count_in(@period) }
 }
 
+// Whether only a rerank can tell if the week qualifies.
+pub spec fn Bracket.is_open(self, week: Int) -> Bool {
+  @period.has(week) and @outer.holds(week) and not @inner.holds(week)
+}
+
 // The weeks that only a rerank can settle.
 fn Bracket.open_weeks(self) -> List<Week> {
   claim result
@@ -65,7 +70,15 @@ fn Bracket.open_weeks(self) -> List<Week> {
 // settle that, and starts with those that were reranked already, which cost nothing.
 pub fn Bracket.qualifies(self, needed: Int, snapshot: Snapshot, edit reranker: Reranker) -> Bool {
   spec top = old reranker.top
-  claim reranker.top == top
+  claim if succeeds { reranker.accounts_for_reads(old reranker) }
+  claim before database.read_ranking(_, week) {
+    not (old reranker).done.has(week) and database.read_ranking(week: week) never returned _
+  }
+
+  claim before database.read_ranking(_, week) {
+    @is_open(week) and @bounds().verdict(needed) is :undecided
+  }
+
   claim every contents: Contents {
     if succeeds
         and database.reads_agree(contents)
@@ -105,7 +118,8 @@ pub fn Bracket.qualifies(self, needed: Int, snapshot: Snapshot, edit reranker: R
     }
 
     for at, week in ordered {
-      invariant reranker.top == top
+      invariant ordered.all(later => @is_open(later))
+      invariant reranker.accounts_for_reads(old reranker)
       invariant every contents: Contents {
         if database.reads_agree(contents)
             and (old reranker).agrees(contents)
@@ -133,7 +147,12 @@ pub fn Bracket.qualifies(self, needed: Int, snapshot: Snapshot, edit reranker: R
 // All of the station's qualifying weeks. It reranks the open ones.
 pub fn Bracket.qualifying_weeks(self, snapshot: Snapshot, edit reranker: Reranker) -> Stretches {
   spec top = old reranker.top
-  claim reranker.top == top
+  claim if succeeds { reranker.accounts_for_reads(old reranker) }
+  claim before database.read_ranking(_, week) {
+    not (old reranker).done.has(week) and database.read_ranking(week: week) never returned _
+  }
+
+  claim before database.read_ranking(_, week) { @is_open(week) }
   claim every contents: Contents {
     if succeeds
         and database.reads_agree(contents)
@@ -150,7 +169,7 @@ pub fn Bracket.qualifying_weeks(self, snapshot: Snapshot, edit reranker: Reranke
   }
 
   for at, week in possible {
-    invariant reranker.top == top
+    invariant reranker.accounts_for_reads(old reranker)
     invariant every contents: Contents {
       if database.reads_agree(contents)
           and (old reranker).agrees(contents)

@@ -61,6 +61,17 @@ pub fn answer(snapshot: Snapshot, question: Question, lists_weeks: Bool) -> Answ
       and result.winners.sorted((a, b) => a.name < b.name)
   }
 
+  // No week is read twice, and the work that's reported is the work that was done.
+  claim before database.read_ranking(_, week) { database.read_ranking(week: week) never returned _ }
+  claim if succeeds {
+    database.read_ranking.calls.size
+      == result.work.reranked_to_decide + result.work.reranked_to_list
+  }
+
+  // Only a bracket asks for a week's readings, and its claims say when it may.
+  claim never uses database.read_ranking except [Bracket.qualifies, Bracket.qualifying_weeks]
+  claim if not lists_weeks { Bracket.qualifying_weeks never called }
+
   names = database.read_names(snapshot)
   (inner, outer) = cutoffs.nearest(database.read_settings(snapshot).cutoffs, question.top)
   brackets = read_brackets(snapshot, names.size, inner, outer, question.period)
@@ -73,7 +84,7 @@ pub fn answer(snapshot: Snapshot, question: Question, lists_weeks: Bool) -> Answ
   }
 
   for station, bracket in brackets {
-    invariant reranker.top == question.top
+    invariant reranker.accounts_for_reads(Reranker.new(question.top))
     invariant qualified.all(it => it < station) and qualified.all_distinct(it => it)
     invariant every contents: Contents {
       if database.reads_agree(contents) {
@@ -95,7 +106,7 @@ pub fn answer(snapshot: Snapshot, question: Question, lists_weeks: Bool) -> Answ
   work.reranked_to_decide = reranker.weeks().size
   var winners = List<Winner>()
   for at, station in qualified {
-    invariant reranker.top == question.top
+    invariant reranker.accounts_for_reads(Reranker.new(question.top))
     invariant winners.size == at and every i in 0..at { winners[i].station == qualified[i] }
     invariant every contents: Contents {
       if database.reads_agree(contents) {

@@ -12,6 +12,7 @@ pub type Reranker {
   pub readonly done: BitSet = BitSet.new(),
   leaders: Map<Week, BitSet> = Map(),
 }
+  claim every week: Week { @done.has(week) == @leaders.has(week) }
 
 pub fn Reranker.new(top: Cutoff) -> Reranker { Reranker { top } }
 
@@ -27,8 +28,17 @@ pub spec fn Reranker.agrees(self, contents: Contents) -> Bool {
 // The weeks that it has reranked, in the order that it did them.
 pub fn Reranker.weeks(self) -> List<Week> { @leaders.keys() }
 
+// Whether the calls so far have only added to what `earlier` knew: it keeps those weeks, and has
+// one more for each ranking that was read.
+pub spec fn Reranker.accounts_for_reads(self, earlier: Reranker) -> Bool {
+  @top == earlier.top
+    and @leaders.size == earlier.leaders.size + database.read_ranking.calls.size
+    and (every week: Week { not earlier.done.has(week) or @done.has(week) })
+    and (every database.read_ranking(_, week) returned _ { @done.has(week) })
+}
+
 pub fn Reranker.is_inside(edit self, snapshot: Snapshot, station: StationId, week: Week) -> Bool {
-  claim @top == old @top
+  claim if succeeds { @accounts_for_reads(old self) }
   claim every contents: Contents {
     if succeeds and database.reads_agree(contents) and (old self).agrees(contents) {
       @agrees(contents) and result == contents.is_inside(station, @top, week)
