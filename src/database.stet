@@ -1,4 +1,6 @@
 // What a store's blocks hold, and the changes that can be made to them.
+part loading
+
 import bytes { Bytes }
 import ./batch { Batch }
 import ./calendar { Period, Week }
@@ -89,50 +91,6 @@ pub fn init(folder: Path, settings: Settings) {
   })
 }
 
-// Adds, replaces and withdraws readings, of any weeks, and repairs the stretches to match.
-pub fn load(folder: Path, batch: Batch) {
-  store.change(folder, (edit transaction) => {
-    settings = read_settings(transaction.view)
-    ids = register(edit transaction, batch.names)
-    for weeks in batch.weeks.keys().sorted().chunks_by(page.span_of) {
-      var repaired = Map<Cutoff, Page>()
-      for week in weeks {
-        revisions = batch.weeks[week].map(row => Revision {
-          station: ids[row.station],
-          score: row.value.map(value => settings.order.score(value)),
-        })
-
-        revise_week(edit transaction, edit repaired, settings.cutoffs, week, revisions)
-      }
-
-      span = page.span_of(weeks[0])
-      for cutoff, changed in repaired { write_page(edit transaction, cutoff, span, changed) }
-    }
-  })
-}
-
-// `repaired` gathers the changed pages of the week's span, so that each is written only once.
-fn revise_week(
-  edit transaction: Transaction,
-  edit repaired: Map<Cutoff, Page>,
-  cutoffs: [Cutoff],
-  week: Week,
-  revisions: [Revision],
-) {
-  before = read_ranking(transaction.view, week)
-  after = before.revised(revisions)
-  write_ranking(edit transaction, week, after)
-  for cutoff in cutoffs {
-    leaders = Set.of(after.leaders(cutoff))
-    if leaders == Set.of(before.leaders(cutoff)) { continue }  // Nobody entered or left.
-    if not repaired.has(cutoff) {
-      repaired[cutoff] = read_page(transaction.view, cutoff, page.span_of(week))
-    }
-
-    repaired[cutoff].repair(week, leaders)
-  }
-}
-
 // Replaces all the stretches with those of `cutoffs`, worked out from the readings.
 pub fn reindex(folder: Path, cutoffs: List<Cutoff>) {
   store.change(folder, (edit transaction) => {
@@ -188,19 +146,6 @@ fn fresh_pages(snapshot: Snapshot, cutoffs: [Cutoff], span: Span) -> Map<Cutoff,
   pages
 }
 
-// Returns the id of each name, and adds those that are new.
-fn register(edit transaction: Transaction, names: [Text]) -> List<StationId> {
-  known = read_names(transaction.view)
-  var ids = Map<Text, StationId>()
-  for name in known + names {
-    next_id = ids.size
-    _ = ids.get_or_insert(name, next_id)
-  }
-
-  if ids.size > known.size { transaction.put(:stations, Stations { names: ids.keys() }) }
-  names.map(name => ids[name])
-}
-
 fn write_ranking(edit transaction: Transaction, week: Week, ranking: Ranking) {
   proved require ranking.has_no_repeats()
 
@@ -208,6 +153,28 @@ fn write_ranking(edit transaction: Transaction, week: Week, ranking: Ranking) {
     transaction.remove(:readings(week))
   } else {
     transaction.put(:readings(week), ranking)
+  }
+}
+
+fn write_pages(edit transaction: Transaction, span: Span, pages: Map<Cutoff, Page>) {
+  claim before write_page(_, cutoff, at, written) {
+    at == span and pages.has(cutoff) and identical(written, pages[cutoff])
+  }
+
+  claim every write_page(_, cutoff, at, written) returned _ {
+    at == span and pages.has(cutoff) and identical(written, pages[cutoff])
+  }
+
+  claim if succeeds {
+    every cutoff, _ in pages { write_page(cutoff: cutoff, span: span) returned _ }
+  }
+
+  for cutoff, changed in pages {
+    invariant every done, _ in pages {
+      _rest.has(done) or write_page(cutoff: done, span: span) returned _
+    }
+
+    write_page(edit transaction, cutoff, span, changed)
   }
 }
 
