@@ -2,14 +2,14 @@
 part loading
 
 import bytes { Bytes }
-import ./batch { Batch }
+import ./batch { Batch, Row }
 import ./calendar { Period, Week }
 import ./contents { Contents }
 import ./cutoffs { Cutoff }
 import ./page
 import ./page { Page, Span }
 import ./ranking { Ranking, Revision, StationId }
-import ./settings { Settings }
+import ./settings { Order, Settings }
 import ./store
 import ./store { Snapshot, Transaction }
 import ./stretches { Stretches }
@@ -144,6 +144,10 @@ fn fresh_pages(snapshot: Snapshot, cutoffs: [Cutoff], span: Span) -> Map<Cutoff,
   }
 
   pages
+}
+
+fn write_names(edit transaction: Transaction, take names: List<Text>) {
+  transaction.put(:stations, Stations { names })
 }
 
 fn write_ranking(edit transaction: Transaction, week: Week, ranking: Ranking) {

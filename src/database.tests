@@ -1,5 +1,4 @@
 import system { FakeDisk }
-import ./batch { Row }
 import ./cutoffs { any_rank }
 
 with Fs, Disk, FileInfo, FileControl = FakeDisk.new()

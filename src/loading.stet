@@ -25,7 +25,51 @@ spec fn is_repaired(before: Contents, after: Contents, week: Week) -> Bool {
   }
 }
 
+// Whether `revised` has the readings that `rows` leave of those in `earlier`. A station's last row
+// sets or withdraws its reading, and one with no row is left alone.
+spec fn takes_rows(
+  revised: Ranking,
+  earlier: Ranking,
+  rows: [Row],
+  ids: [StationId],
+  order: Order,
+) -> Bool {
+  every station: StationId {
+    revised.score_of(station) == match rows.last_where(row => ids.get(row.station) == station) {
+      some(row) => row.value.map(value => order.score(value))
+      none => earlier.score_of(station)
+    }
+  }
+}
+
+// Whether each ranking that has been written is the one in `before`, with the batch's rows.
+spec fn written_rankings_fit(before: Contents, batch: Batch, ids: [StationId]) -> Bool {
+  every write_ranking(_, week, written) returned _ {
+    not before.ranking(week).has_no_repeats()
+      or takes_rows(
+        written,
+        before.ranking(week),
+        batch.weeks.get(week) else [],
+        ids,
+        before.settings.order,
+      )
+  }
+}
+
 fn apply(edit transaction: Transaction, batch: Batch) {
+  claim never uses Transaction.put except [write_names, write_ranking, write_page]
+  claim never uses Transaction.remove except [write_ranking, write_page]
+
+  // Each row goes to the station that it names.
+  claim register.calls.size <= 1
+  claim every before: Contents {
+    if succeeds and reads_agree(before) {
+      any register(_, names) returned ids {
+        names == batch.names and written_rankings_fit(before, batch, ids)
+      }
+    }
+  }
+
   // The rankings that are written are those of the batch's weeks.
   claim before write_ranking(_, week, _) { batch.weeks.has(week) }
   claim if succeeds {
@@ -52,6 +96,10 @@ fn apply(edit transaction: Transaction, batch: Batch) {
   for span, weeks in spans {
     invariant every write_ranking(_, week, _) returned _ { not _rest.has(page.span_of(week)) }
     invariant every write_page(_, _, written, _) returned _ { not _rest.has(written) }
+    invariant every before: Contents {
+      if reads_agree(before) { written_rankings_fit(before, batch, ids) }
+    }
+
     invariant every week, _ in batch.weeks {
       _rest.has(page.span_of(week)) or write_ranking(week: week) returned _
     }
@@ -111,6 +159,12 @@ fn revise_span(
     every week in weeks { write_ranking(week: week) returned _ }
   }
 
+  claim every before: Contents {
+    if succeeds and reads_agree(before) and before.settings == settings {
+      written_rankings_fit(before, batch, ids)
+    }
+  }
+
   claim every before: Contents, after: Contents {
     if succeeds
         and reads_agree(before)
@@ -131,6 +185,12 @@ fn revise_span(
   for at, week in weeks {
     invariant every write_ranking(_, written, _) returned _ { weeks[..at].has(written) }
     invariant every done in weeks[..at] { write_ranking(week: done) returned _ }
+    invariant every before: Contents {
+      if reads_agree(before) and before.settings == settings {
+        written_rankings_fit(before, batch, ids)
+      }
+    }
+
     invariant every cutoff, _ in repaired { settings.cutoffs.has(cutoff) }
     invariant every before: Contents, after: Contents {
       if reads_agree(before) and writes_agree(after) and before.settings == settings {
@@ -148,13 +208,8 @@ fn revise_span(
       }
     }
 
-    revisions = batch.weeks[week].map(row => Revision {
-      station: ids[row.station],
-      score: row.value.map(value => settings.order.score(value)),
-    })
-
     earlier = read_ranking(transaction.view, week)
-    revised = earlier.revised(revisions)
+    revised = with_rows(earlier, batch.weeks[week], ids, settings.order)
     write_ranking(edit transaction, week, revised)
     repair_pages(transaction.view, edit repaired, settings.cutoffs, week, earlier, revised)
   }
@@ -173,6 +228,28 @@ fn revise_span(
   }
 
   write_pages(edit transaction, span, repaired)
+}
+
+fn with_rows(earlier: Ranking, rows: [Row], ids: [StationId], order: Order) -> Ranking {
+  claim result.has_no_repeats()
+  claim if earlier.has_no_repeats() { takes_rows(result, earlier, rows, ids, order) }
+
+  revisions = rows.map(row => Revision {
+    station: ids[row.station],
+    score: row.value.map(value => order.score(value)),
+  })
+
+  prove every at, row in rows {
+    ids.get(row.station) == revisions[at].station
+      and revisions[at].score == row.value.map(value => order.score(value))
+  }
+
+  prove every station: StationId {
+    rows.find_last_where(row => ids.get(row.station) == station)
+      == revisions.find_last_where(revision => revision.station == station)
+  }
+
+  earlier.revised(revisions)
 }
 
 // What the span's pages would say, if those in `repaired` replaced the stored ones.
@@ -259,13 +336,39 @@ fn repair_pages(
 
 // Returns the id of each name, and adds those that are new.
 fn register(edit transaction: Transaction, names: [Text]) -> List<StationId> {
+  // Known stations keep their ids, no name gets two, and the list that's left has each of `names`
+  // at its id.
+  claim write_names.calls.size <= 1
+  claim every before: Contents {
+    if succeeds and reads_agree(before) and before.names.all_distinct(name => name) {
+      (write_names returned _ or lists_ids(before.names, names, result))
+        and every write_names(_, all) returned _ {
+          before.names.is_prefix_of(all)
+            and all.all_distinct(name => name)
+            and lists_ids(all, names, result)
+        }
+    }
+  }
+
   known = read_names(transaction.view)
   var ids = Map<Text, StationId>()
-  for name in known + names {
+  both = known + names
+  for at, name in both {
+    invariant every i, entry in ids.entry_list() { entry.value == i }
+    invariant every earlier in both[..at] { ids.has(earlier) }
+    invariant if known.all_distinct(it => it) {
+      (at > known.size or ids.size == at) and known[..min(at, known.size)].is_prefix_of(ids.keys())
+    }
+
     next_id = ids.size
     _ = ids.get_or_insert(name, next_id)
   }
 
-  if ids.size > known.size { transaction.put(:stations, Stations { names: ids.keys() }) }
+  if ids.size > known.size { write_names(edit transaction, ids.keys()) }
   names.map(name => ids[name])
+}
+
+// Whether `all` has each of `names` at the position that `ids` gives it.
+spec fn lists_ids(all: [Text], names: [Text], ids: [StationId]) -> Bool {
+  ids.size == names.size and every at, id in ids { all.get(id) == names[at] }
 }

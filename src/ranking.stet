@@ -42,11 +42,9 @@ pub spec fn Ranking.score_of(self, station: Int) -> Int? {
 
 // A station's last revision stands. With none, it keeps the score that it `had`.
 pub spec fn score_after(had: Int?, station: Int, revisions: [Revision]) -> Int? {
-  last = revisions.last() else return had
-  if last.station == station {
-    last.score
-  } else {
-    score_after(had, station, revisions[..revisions.size - 1])
+  match revisions.last_where(revision => revision.station == station) {
+    some(last) => last.score
+    none => had
   }
 }
 
