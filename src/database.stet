@@ -43,10 +43,19 @@ fn read_page(snapshot: Snapshot, cutoff: Cutoff, span: Span) -> Page {
 pub spec fn reads_agree(contents: Contents) -> Bool {
   (every read_settings(_) returned settings { settings == contents.settings })
     and (every read_names(_) returned names { names == contents.names })
-    and (every read_ranking(_, week) returned ranking { ranking == contents.ranking(week) })
+    and rankings_agree(contents)
     and (every read_page(_, cutoff, span) returned stored {
       not contents.settings.cutoffs.has(cutoff) or contents.has_page(cutoff, span, stored)
     })
+}
+
+spec fn rankings_agree(contents: Contents) -> Bool {
+  every read_ranking(_, week) returned ranking { ranking == contents.ranking(week) }
+}
+
+// Whether each page that has been written is right for `contents`.
+spec fn written_pages_fit(contents: Contents) -> Bool {
+  every write_page(_, cutoff, span, written) returned _ { contents.has_page(cutoff, span, written) }
 }
 
 // Joins up each station's stretches from the pages that overlap `period`. They may run past its
@@ -95,16 +104,44 @@ pub fn init(folder: Path, settings: Settings) {
 pub fn reindex(folder: Path, cutoffs: List<Cutoff>) {
   store.change(folder, (edit transaction) => {
     transaction.put(:settings, Settings { ..read_settings(transaction.view), cutoffs })
-    for key in transaction.view.keys() {
-      if key is :page(_, _) { transaction.remove(key) }
-    }
+    rebuild_pages(edit transaction, cutoffs)
+  })
+}
 
-    for span in used_spans(transaction.view) {
-      for cutoff, fresh in fresh_pages(transaction.view, cutoffs, span) {
-        write_page(edit transaction, cutoff, span, fresh)
+fn rebuild_pages(edit transaction: Transaction, cutoffs: [Cutoff]) {
+  // No reading or name is lost.
+  claim before Transaction.remove(_, key) { key is :page(_, _) }
+  claim never uses Transaction.put except [write_page]
+
+  // Each span in use gets a page for each cutoff, which is right even if the old ones weren't.
+  claim every contents: Contents {
+    if succeeds and rankings_agree(contents) { written_pages_fit(contents) }
+  }
+
+  claim if succeeds {
+    any used_spans(_) returned spans {
+      every span in spans {
+        every cutoff in cutoffs { write_page(cutoff: cutoff, span: span) returned _ }
       }
     }
-  })
+  }
+
+  for key in transaction.view.keys() {
+    if key is :page(_, _) { transaction.remove(key) }
+  }
+
+  spans = used_spans(transaction.view)
+  for at, span in spans {
+    invariant every contents: Contents {
+      if rankings_agree(contents) { written_pages_fit(contents) }
+    }
+
+    invariant every done in spans[..at] {
+      every cutoff in cutoffs { write_page(cutoff: cutoff, span: done) returned _ }
+    }
+
+    write_pages(edit transaction, span, fresh_pages(transaction.view, cutoffs, span))
+  }
 }
 
 pub data Summary { settings: Settings, stations: Size, weeks: Size }
@@ -136,14 +173,67 @@ fn used_spans(snapshot: Snapshot) -> List<Span> {
 }
 
 fn fresh_pages(snapshot: Snapshot, cutoffs: [Cutoff], span: Span) -> Map<Cutoff, Page> {
+  claim if succeeds {
+    every cutoff: Cutoff { result.has(cutoff) == cutoffs.has(cutoff) }
+  }
+
+  claim every contents: Contents {
+    if succeeds and rankings_agree(contents) {
+      every cutoff, fresh in result { contents.has_page(cutoff, span, fresh) }
+    }
+  }
+
   var pages = Map.of(cutoffs, cutoff => (cutoff, Page.new()))
   period = page.period_of(span)
-  for week in period.first..=period.last {
-    ranking = read_ranking(snapshot, week)
-    for cutoff in cutoffs { pages[cutoff].repair(week, Set.of(ranking.leaders(cutoff))) }
+  for week in period.first..period.last + 1 {
+    invariant every cutoff: Cutoff { pages.has(cutoff) == cutoffs.has(cutoff) }
+    invariant every contents: Contents {
+      if rankings_agree(contents) {
+        every cutoff, fresh in pages {
+          every station: StationId, other: Week {
+            fresh.holds(station, other)
+              == (period.first <= other < week and contents.is_inside(station, cutoff, other))
+          }
+        }
+      }
+    }
+
+    add_week(edit pages, week, read_ranking(snapshot, week))
   }
 
   pages
+}
+
+// Gives the page of each cutoff its leaders for `week`.
+fn add_week(edit pages: Map<Cutoff, Page>, week: Week, ranking: Ranking) {
+  claim every cutoff: Cutoff { pages.has(cutoff) == (old pages).has(cutoff) }
+  claim every cutoff, fresh in pages {
+    every station: StationId, other: Week {
+      fresh.holds(station, other)
+        == if other == week {
+          ranking.is_inside(station, cutoff)
+        } else {
+          (old pages)[cutoff].holds(station, other)
+        }
+    }
+  }
+
+  cutoffs = pages.keys()
+  for at, cutoff in cutoffs {
+    invariant every key: Cutoff { pages.has(key) == (old pages).has(key) }
+    invariant every key, fresh in pages {
+      every station: StationId, other: Week {
+        fresh.holds(station, other)
+          == if other == week and cutoffs[..at].has(key) {
+            ranking.is_inside(station, key)
+          } else {
+            (old pages)[key].holds(station, other)
+          }
+      }
+    }
+
+    pages[cutoff].repair(week, Set.of(ranking.leaders(cutoff)))
+  }
 }
 
 fn write_names(edit transaction: Transaction, take names: List<Text>) {

@@ -11,11 +11,6 @@ spec fn writes_agree(after: Contents) -> Bool {
   every write_ranking(_, week, ranking) returned _ { ranking == after.ranking(week) }
 }
 
-// Whether each page that has been written is right for `after`.
-spec fn written_pages_fit(after: Contents) -> Bool {
-  every write_page(_, cutoff, span, written) returned _ { after.has_page(cutoff, span, written) }
-}
-
 // Whether the week's page has been written for each cutoff that a station entered or left.
 spec fn is_repaired(before: Contents, after: Contents, week: Week) -> Bool {
   every cutoff in before.settings.cutoffs {
