@@ -227,6 +227,45 @@ test "a damaged store gives an error" with scenarios {
   })
 }
 
+test "damage anywhere gives an error or the right answer, and reindex mends a page" with scenarios {
+  set_time_limit(120s)
+  with_january(() => {
+    command = "ask db --top 2 {in_january} --at-least 1"
+    right = run_command(command)
+    manifest = read_file_bytes("db/manifest") else panic("the store was made")
+    blocks = read_file_bytes("db/blocks.0") else panic("the blocks haven't moved yet")
+    var refused = Set<Text>()
+    for at in 0..blocks.size {
+      var damaged = copy blocks
+      damaged[at] ^= 1
+      write_file("db/manifest", manifest)
+      write_file("db/blocks.0", damaged)
+
+      // check reads every block, so it says which one this byte is in.
+      checked = run_command("check db")
+      expect checked.exit_code == 3
+      found = run_command(command)
+      if found != right {
+        expect found == checked
+        refused.add(found.stderr.trim().trim_prefix("neartop: the store is damaged, in "))
+      }
+
+      if checked.stderr.contains("a page of stretches") {
+        expect_output("reindex db 1,3", "")
+        expect run_command(command) == right
+      }
+    }
+
+    kinds: List<Text> = [
+      "the settings",
+      "the station names",
+      "the readings of 2026-W02",
+      "a page of stretches",
+    ]
+    expect refused.has_all(Set.of(kinds))
+  })
+}
+
 table Change       | command: Str       | moves_blocks: Bool {
   load             | "load db late.csv" | false
   load_and_move    | "load db late.csv" | true
