@@ -55,6 +55,18 @@ pub fn answer(snapshot: Snapshot, question: Question, lists_weeks: Bool) -> Answ
     }
   }
 
+  // Whatever a rank means, no winner is credited with a week in which it had no reading.
+  claim every contents: Contents {
+    if succeeds and database.reads_agree(contents) {
+      every winner in result.winners {
+        every week: Week {
+          not (winner.weeks is some(weeks) and weeks.holds(week))
+            or contents.ranking(week).score_of(winner.station) is not none
+        }
+      }
+    }
+  }
+
   // Each is listed once, in order of name.
   claim if succeeds {
     result.winners.all_distinct(winner => winner.station)
