@@ -132,10 +132,6 @@ fn rebuild_pages(edit transaction: Transaction, cutoffs: [Cutoff]) {
 
   spans = used_spans(transaction.view)
   for at, span in spans {
-    invariant every contents: Contents {
-      if rankings_agree(contents) { written_pages_fit(contents) }
-    }
-
     invariant every done in spans[..at] {
       every cutoff in cutoffs { write_page(cutoff: cutoff, span: done) returned _ }
     }
@@ -263,13 +259,7 @@ fn write_pages(edit transaction: Transaction, span: Span, pages: Map<Cutoff, Pag
     every cutoff, _ in pages { write_page(cutoff: cutoff, span: span) returned _ }
   }
 
-  for cutoff, changed in pages {
-    invariant every done, _ in pages {
-      _rest.has(done) or write_page(cutoff: done, span: span) returned _
-    }
-
-    write_page(edit transaction, cutoff, span, changed)
-  }
+  for cutoff, changed in pages { write_page(edit transaction, cutoff, span, changed) }
 }
 
 fn write_page(edit transaction: Transaction, cutoff: Cutoff, span: Span, changed: Page) {

@@ -234,16 +234,6 @@ fn with_rows(earlier: Ranking, rows: [Row], ids: [StationId], order: Order) -> R
     score: row.value.map(value => order.score(value)),
   })
 
-  prove every at, row in rows {
-    ids.get(row.station) == revisions[at].station
-      and revisions[at].score == row.value.map(value => order.score(value))
-  }
-
-  prove every station: StationId {
-    rows.find_last_where(row => ids.get(row.station) == station)
-      == revisions.find_last_where(revision => revision.station == station)
-  }
-
   earlier.revised(revisions)
 }
 
@@ -350,7 +340,6 @@ fn register(edit transaction: Transaction, names: [Text]) -> List<StationId> {
   both = known + names
   for at, name in both {
     invariant every i, entry in ids.entry_list() { entry.value == i }
-    invariant every earlier in both[..at] { ids.has(earlier) }
     invariant if known.all_distinct(it => it) {
       (at > known.size or ids.size == at) and known[..min(at, known.size)].is_prefix_of(ids.keys())
     }

@@ -144,7 +144,6 @@ proof fn ranks_no_worse(a: Ranking, b: Ranking, score: Int) {
   require every who: StationId { a.score_of(who) == b.score_of(who) }
   claim a.rank_of(score) <= b.rank_of(score)
 
-  prove every reading in a.readings { a.score_of(reading.station) == reading.score }
   prove every reading in a.readings { b.readings.has(reading) }
 
   pigeonhole(
