@@ -266,6 +266,15 @@ test "damage anywhere gives an error or the right answer, and reindex mends a pa
   })
 }
 
+test "a load leaves a dated copy of the blocks alone" with scenarios {
+  with_january(() => {
+    blocks = read_file_bytes("db/blocks.0") else panic("the blocks haven't moved yet")
+    write_file("db/blocks.20270109", blocks)
+    expect_output("load db late.csv", "")
+    expect read_file_bytes("db/blocks.20270109") == blocks
+  })
+}
+
 table Change       | command: Str       | moves_blocks: Bool {
   load             | "load db late.csv" | false
   load_and_move    | "load db late.csv" | true
