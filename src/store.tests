@@ -90,3 +90,17 @@ test "a damaged block is still reported after it has been moved" {
   expect not io.exists("db/blocks.0")
   expect read(:stations) fails Problem.damaged("the station names")
 }
+
+type Stem = Int where 0 <= it < 4
+const stems: List<Text> = ["blocks.", "blocks.0", "blocks.0.", "manifest."]
+
+test "changes touch no file that the store couldn't have written" (others: List<(Stem, Int)>) {
+  create("db")
+  rounds = 6
+  own = List.filled_by(rounds + 2, generation => "blocks.{generation}")
+  names = others.map(((stem, number)) => "{stems[stem]}{number}").filter(name => not own.has(name))
+  for name in names { io.save("db/{name}", name) }
+  for round in 0..rounds { write(:settings, "round {round}") }
+  expect not io.exists("db/blocks.0")
+  for name in names { expect io.read_text("db/{name}") == name }
+}
