@@ -146,11 +146,12 @@ fn compact(folder: Path, from: Snapshot) -> Snapshot {
   to
 }
 
+// A change can leave behind an earlier generation or the next one. A higher number isn't the
+// store's.
 fn remove_other_generations(folder: Path, current: Size) {
   for name in io.list_names(folder) {
-    if generation_of(name) is some(generation) and generation != current {
-      io.remove("{folder}/{name}")
-    }
+    generation = generation_of(name) else continue
+    if generation < current or generation == current + 1 { io.remove("{folder}/{name}") }
   }
 }
 
@@ -169,8 +170,8 @@ fn save_manifest(folder: Path, manifest: Manifest) {
 
 fn blocks_path(folder: Path, generation: Size) -> Path { "{folder}/blocks.{generation}" }
 
-fn generation_of(file_name: Str) -> Int? {
+fn generation_of(file_name: Str) -> Size? {
   digits = try file_name.strip_prefix("blocks.")
-  generation = try digits.to_int()
+  generation = try Size.of(try digits.to_int())
   if "{generation}" == digits { generation } else { none }
 }

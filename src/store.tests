@@ -91,6 +91,14 @@ test "a damaged block is still reported after it has been moved" {
   expect read(:stations) fails Problem.damaged("the station names")
 }
 
+test "a change removes the blocks that an interrupted one left behind" {
+  create("db")
+  while not io.exists("db/blocks.2") { write(:settings, "a") }
+  for left in [0, 1, 3] { io.save("db/blocks.{left}", "left behind") }
+  write(:stations, "b")
+  expect io.list_names("db") == ["blocks.2", "manifest"]
+}
+
 type Stem = Int where 0 <= it < 4
 const stems: List<Text> = ["blocks.", "blocks.0", "blocks.0.", "manifest."]
 
