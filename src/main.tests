@@ -1,6 +1,6 @@
 // These tests run the real main on a simulated machine.
 import server/scenarios {
-  CommandResult, check_all_or_nothing, check_concurrent, read_file_bytes, run_command,
+  CommandResult, check_all_or_nothing, check_concurrent, read_file_bytes, remove_file, run_command,
   start_command, write_file,
 }
 import ./calendar
@@ -224,6 +224,13 @@ test "a damaged store gives an error" with scenarios {
     message = "the store is damaged, in the station names"
     expect_error("check db", 3, message)
     expect_error("ask db --top 2 {in_january} --at-least 3", 3, message)
+  })
+}
+
+test "a store that has lost its manifest is damaged, and not missing" with scenarios {
+  with_january(() => {
+    remove_file("db/manifest")
+    expect_error("check db", 3, "the store is damaged, in the manifest")
   })
 }
 
