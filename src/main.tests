@@ -234,6 +234,28 @@ test "a store that has lost its manifest is damaged, and not missing" with scena
   })
 }
 
+test "every command reports a lost or emptied file, and leaves the other alone" with scenarios {
+  (lost, other) = each(("db/manifest", "db/blocks.0"), ("db/blocks.0", "db/manifest"))
+  command = each(
+    "init db",
+    "load db late.csv",
+    "ask db --top 2 {in_january} --at-least 1",
+    "rank db 2026-W01",
+    "stretches db Ayr",
+    "reindex db 2",
+    "check db",
+  )
+
+  is_emptied = each(false, true)
+  with_january(() => {
+    kept = read_file_bytes(other)
+    if is_emptied { write_file(lost, "") } else { remove_file(lost) }
+    found = run_command(command)
+    expect found.exit_code == 3 and found.stdout.is_empty()
+    expect read_file_bytes(other) == kept
+  })
+}
+
 test "damage anywhere gives an error or the right answer, and reindex mends a page" with scenarios {
   set_time_limit(120s)
   with_january(() => {
