@@ -344,6 +344,11 @@ test "two commands at once act as if one ran after the other" with scenarios {
   with_store_for(change, () => check_concurrent(first, change.command, reads: reads))
 }
 
+test "a store that's being made doesn't look damaged" with scenarios {
+  (first, second) = each(("check new", "init new"), ("init new", "check new"))
+  with_january(() => check_concurrent(first, second, reads: ["check new"]))
+}
+
 // The names are in byte order. Some differ only in case, or begin with another, or need quotes.
 const stations: List<Text> = ["Ayr", "Ayr, North", "Bude", "ayr", "Étain"]
 

@@ -89,14 +89,7 @@ fn Snapshot.append(edit self, key: Key, block: [u8], checksum: u32) {
 pub fn create(folder: Path) {
   io.make_folders(folder)
   _lock = io.lock("{folder}/")
-  if read_manifest(folder) is not none { return }
-
-  // Without this, a store that had lost its manifest would lose its blocks too.
-  if io.list_names(folder).any(name => generation_of(name) is not none) {
-    fail Problem.damaged("the manifest")
-  }
-
-  save_manifest(folder, Manifest {})
+  if read_manifest(folder) is none { save_manifest(folder, Manifest {}) }
 }
 
 // Commits all that `work` writes, or nothing if it fails. Changes take turns.
@@ -155,12 +148,23 @@ fn remove_other_generations(folder: Path, current: Size) {
   }
 }
 
-// The file is a checksum of the manifest, and then the manifest.
+// The file is a checksum of the manifest, and then the manifest. Returns none if there's no store.
 fn read_manifest(folder: Path) -> Manifest? {
-  saved = io.read("{folder}/manifest") catch io.Error { reason: :missing, .. } { return none }
+  saved = io.read("{folder}/manifest") catch io.Error { reason: :missing, .. } {
+    if has_lost_manifest(folder) { fail Problem.damaged("the manifest") }
+    return none
+  }
+
   checksum = saved.le32(0) else fail Problem.damaged("the manifest")
   if crc.crc32c(0, saved[4..]) != checksum { fail Problem.damaged("the manifest") }
   some(bytes.try_decode<Manifest>(saved[4..]) else fail Problem.damaged("the manifest"))
+}
+
+// A store gets its manifest before any blocks. So looking in the opposite order can't mistake one
+// that's being made for one that's damaged.
+fn has_lost_manifest(folder: Path) -> Bool {
+  names = io.list_names(folder) catch io.Error { reason: :missing, .. } { return false }
+  names.any(name => generation_of(name) is not none) and not io.exists("{folder}/manifest")
 }
 
 fn save_manifest(folder: Path, manifest: Manifest) {
