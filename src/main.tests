@@ -295,6 +295,17 @@ test "damage anywhere gives an error or the right answer, and reindex mends a pa
   })
 }
 
+test "reindex mends a page that was cut off the end of the file" with scenarios {
+  with_january(() => {
+    sound = run_command("check db")
+    blocks = read_file_bytes("db/blocks.0") else panic("the blocks haven't moved yet")
+    write_file("db/blocks.0", blocks[..blocks.size - 1])
+    expect_error("check db", 3, "the store is damaged, in a page of stretches")
+    expect_output("reindex db 1,3", "")
+    expect run_command("check db") == sound
+  })
+}
+
 test "a load leaves a dated copy of the blocks alone" with scenarios {
   with_january(() => {
     blocks = read_file_bytes("db/blocks.0") else panic("the blocks haven't moved yet")
