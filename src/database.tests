@@ -1,3 +1,4 @@
+import io
 import system { FakeDisk }
 import ./cutoffs { any_rank }
 
@@ -37,4 +38,50 @@ test "reindex leaves no pages of a cutoff that it drops, in any span" {
   pages = store.open("db").keys().filter(key => key is :page(_, _))
   expect Set.of(pages)
     == Set.of([store.Key.page(2, 0), :page(any_rank, 0), :page(2, 3), :page(any_rank, 3)])
+}
+
+type Damage = flipped | cut_short | zeroed_to_the_end
+
+fn Damage.done_to(self, whole: [u8], at: Size) -> List<u8> {
+  match self {
+    :flipped => concat([whole[..at], [whole[at] ^ 1], whole[at + 1..]])
+    :cut_short => copy whole[..at]
+    :zeroed_to_the_end => concat([whole[..at], List.filled(whole.size - at, u8(0))])
+  }
+}
+
+// Whether all that the stretches are worked out from can still be read.
+fn has_its_readings(weeks: [Week]) -> Bool {
+  snapshot = store.open("db")
+  {
+    _ = read_settings(snapshot)
+    _ = read_names(snapshot)
+    for week in weeks { _ = read_ranking(snapshot, week) }
+  } catch store.Problem(:damaged(_)) {
+    return false
+  }
+
+  true
+}
+
+fn reindex_and_check() -> Summary {
+  reindex("db", [1, any_rank])
+  check(store.open("db"))
+}
+
+test "whatever the damage, reindex mends the store exactly when only stretches were lost" {
+  damage = each(Damage.all)
+  make_store()
+  load_one_reading(7, week: 200)
+  sound = check(store.open("db"))
+  (manifest, blocks) = (io.read("db/manifest"), io.read("db/blocks.0"))
+  for at in 0..blocks.size {
+    io.save("db/manifest", manifest)
+    io.save("db/blocks.0", damage.done_to(blocks, at))
+    if has_its_readings([0, 200]) {
+      expect reindex_and_check() == sound
+    } else {
+      expect reindex_and_check() fails store.Problem.damaged(_)
+    }
+  }
 }
