@@ -105,7 +105,7 @@ pub fn reindex(folder: Path, cutoffs: List<Cutoff>) {
   store.change(folder, (edit transaction) => {
     transaction.put(:settings, Settings { ..read_settings(transaction.view), cutoffs })
     rebuild_pages(edit transaction, cutoffs)
-  })
+  }, replaces_pages: true)
 }
 
 fn rebuild_pages(edit transaction: Transaction, cutoffs: [Cutoff]) {

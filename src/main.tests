@@ -301,6 +301,7 @@ test "reindex mends a page that was cut off the end of the file" with scenarios 
     blocks = read_file_bytes("db/blocks.0") else panic("the blocks haven't moved yet")
     write_file("db/blocks.0", blocks[..blocks.size - 1])
     expect_error("check db", 3, "the store is damaged, in a page of stretches")
+    expect_error("load db late.csv", 3, "the store is damaged, in the end of the blocks")
     expect_output("reindex db 1,3", "")
     expect run_command("check db") == sound
   })

@@ -93,17 +93,23 @@ pub fn create(folder: Path) {
 }
 
 // Commits all that `work` writes, or nothing if it fails. Changes take turns.
-pub fn change<E>(folder: Path, work: fn(edit Transaction) fails E) {
+// It refuses a file that has lost blocks off its end, unless they're pages and `replaces_pages`.
+pub fn change<E>(folder: Path, work: fn(edit Transaction) fails E, replaces_pages: Bool = false) {
   _lock = io.lock("{folder}/") catch io.Error { reason: :missing, .. } { fail Problem.no_store }
-  var transaction = begin(folder)
+  var transaction = begin(folder, replaces_pages)
   work(edit transaction)
   commit(folder, take transaction.view)
 }
 
-fn begin(folder: Path) -> Transaction {
+fn begin(folder: Path, replaces_pages: Bool) -> Transaction {
   manifest = read_manifest(folder) else fail Problem.no_store
   file = io.open_to_write(blocks_path(folder, manifest.generation), create: manifest.end == 0)
-  if file.size() < manifest.end { fail Problem.damaged("the end of the blocks") }
+  file_size = file.size()
+  for key, extent in manifest.extents {
+    if replaces_pages and key is :page(_, _) { continue }
+    if extent.offset + extent.size > file_size { fail Problem.damaged("the end of the blocks") }
+  }
+
   file.resize(manifest.end)
   Transaction { view: Snapshot { manifest, file } }
 }
