@@ -1,3 +1,4 @@
+import file_details
 import system { FakeDisk }
 
 with Fs, Disk, FileInfo, FileControl = FakeDisk.new()
@@ -89,6 +90,22 @@ test "a damaged block is still reported after it has been moved" {
   for round in 0..10 { write(:settings, "round {round}") }
   expect not io.exists("db/blocks.0")
   expect read(:stations) fails Problem.damaged("the station names")
+}
+
+test "the files keep their permissions when the blocks move" {
+  create("db")
+  write(:settings, "a")
+  mode = each(0o600, 0o660)
+  for name in io.list_names("db") {
+    file_details.chmod("db/{name}", mode)
+    file_details.chown("db/{name}", none, 7)
+  }
+
+  while io.exists("db/blocks.0") { write(:settings, "a") }
+  for name in io.list_names("db") {
+    found = file_details.metadata("db/{name}", follow: false) else panic("it was listed")
+    expect (found.mode, found.group) == (mode, 7)
+  }
 }
 
 test "a change removes the blocks that an interrupted one left behind" {
