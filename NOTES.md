@@ -38,5 +38,6 @@
 - Changes wait for each other. A question never waits, and sees the last finished change.
 - In a store's folder, `manifest` and `blocks.0` up to one past the current `blocks.N` are the
   store's, to replace or remove. N grows by at most one with each change. Other files are left alone.
+- A store's files keep their permissions and group through every change.
 - `reindex` mends stretches that are damaged or were cut off the end of the file. Other damage needs
   a copy of the store, or a new store that's loaded from the original files.

@@ -118,8 +118,15 @@ fn commit(folder: Path, take written: Snapshot) {
   // The manifest is replaced only after a sync of the blocks.
   claim before save_manifest(_, _) { io.File.sync returned _ }
 
-  // No file is removed until a manifest that doesn't need it has been saved.
-  claim before io.remove(_, _) { save_manifest returned _ }
+  // The blocks that the manifest names are never removed. Until it's been replaced, only a file
+  // of the next generation may be, and not the one that this change makes.
+  claim never uses io.remove except [remove_blocks]
+  claim before remove_blocks(_, generation) {
+    (save_manifest never called
+        and io.create_new never called
+        and generation == written.manifest.generation + 1)
+      or (last save_manifest(_, saved) returned _ and generation != saved.generation)
+  }
 
   live_bytes = written.manifest.extents.values().sum(extent => extent.size)
   next = if written.manifest.end > 2 * live_bytes { compact(folder, written) } else { take written }
@@ -135,8 +142,10 @@ fn commit(folder: Path, take written: Snapshot) {
 // A block keeps its old checksum, so that copying can't make a damaged one look sound.
 fn compact(folder: Path, from: Snapshot) -> Snapshot {
   generation = from.manifest.generation + 1
-  file = io.open_to_write(blocks_path(folder, generation))
-  file.resize(0)
+  path = blocks_path(folder, generation)
+  remove_blocks(folder, generation)  // An interrupted change may have begun this file.
+  file = io.create_new(path, replacing: blocks_path(folder, from.manifest.generation))
+  io.sync_parent(path)
   var to = Snapshot { manifest: Manifest { generation }, file }
   for key, extent in from.manifest.extents {
     to.append(key, from.read(key, extent), extent.checksum)
@@ -150,9 +159,11 @@ fn compact(folder: Path, from: Snapshot) -> Snapshot {
 fn remove_other_generations(folder: Path, current: Size) {
   for name in io.list_names(folder) {
     generation = generation_of(name) else continue
-    if generation < current or generation == current + 1 { io.remove("{folder}/{name}") }
+    if generation < current or generation == current + 1 { remove_blocks(folder, generation) }
   }
 }
+
+fn remove_blocks(folder: Path, generation: Size) { io.remove(blocks_path(folder, generation)) }
 
 // The file is a checksum of the manifest, and then the manifest. Returns none if there's no store.
 fn read_manifest(folder: Path) -> Manifest? {
