@@ -15,6 +15,11 @@ test "columns are found by name, and rows are grouped by week" {
   expect batch.weeks[1] == [Row { station: 0, value: 1.5 }, Row { station: 1, value: none }]
 }
 
+test "columns that aren't used may share a name" {
+  batch = parse("station,week,flag,value,flag\nAyr,0001-W01,late,3,checked")
+  expect batch.weeks[0] == [Row { station: 0, value: 3 }]
+}
+
 test "a header alone is an empty batch, and anything less is refused" {
   expect parse_row("").weeks.is_empty()
   expect parse(each("", "station,week", "Ayr,2026-W01,1")) fails BadInput { line: 1, .. }
