@@ -44,3 +44,30 @@ test "a value is never rounded, since that could make a tie" {
 
   expect parse_row("Ayr,0001-W01,999999999999.999999").weeks[0][0].value == 999999999999.999999
 }
+
+const columns: List<(Text, Text)> = [
+  ("station", "Ayr"),
+  ("week", "0001-W01"),
+  ("value", "3"),
+  ("flag", "7"),
+  ("Value", "\"a, b\""),
+  ("", ""),
+]
+
+type Needed = Int where 0 <= it < 3
+type Other = Int where 3 <= it < 6
+
+test "a header needs each of the three columns once, and others make no difference" (
+  others: List<(Other, Size)>,
+  repeated: Needed?,
+) {
+  var chosen: List<Int> = [0, 1, 2]
+  if repeated is some(column) { chosen.push(column) }
+  for (column, at) in others { chosen.insert(at % (chosen.size + 1), column) }
+  text = "{chosen.map(it => columns[it].0).join(",")}\n{chosen.map(it => columns[it].1).join(",")}"
+  if repeated is not none {
+    expect parse(text) fails BadInput { line: 1, .. }
+  } else {
+    expect parse(text) == parse_row("Ayr,0001-W01,3")
+  }
+}
