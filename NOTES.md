@@ -31,8 +31,10 @@
   empty to say that there's none.
 - If a load has two rows for one station and week, the later one stands. One bad row refuses the
   whole load.
-- A load's columns may be in any order, and others are ignored. Spaces around a value, a week or a
-  name are dropped. Names are otherwise compared exactly, so Ayr and AYR are two stations.
+- A load is UTF-8. Its header has `station`, `week` and `value` once each, spelled just so and in
+  any order. Other columns are ignored.
+- ASCII spaces around a value, a week or a station's name are dropped. Names are otherwise compared
+  exactly, so Ayr and AYR are two stations.
 - A station is known from the first row that names it, even if it has no readings left.
 - Answers are in the byte order of the stations' names.
 - Changes wait for each other. A question never waits, and sees the last finished change.

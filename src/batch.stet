@@ -21,9 +21,13 @@ pub unique type Parser {
 }
 
 pub fn Parser.new() -> Parser {
-  var lines = csv.named_line_reader(',')
-  lines.max_row_bytes = system.no_limit
-  Parser { lines }
+  // `finish` refuses a repeated name if it's one that matters.
+  options = csv.Options {
+    header_rules: csv.HeaderRules { duplicate_names: :first },
+    max_row_bytes: system.no_limit,
+  }
+
+  Parser { lines: csv.named_line_reader_with(options) }
 }
 
 // `line` includes its line ending.
@@ -32,7 +36,11 @@ pub fn Parser.add_line(edit self, line: [u8]) { @handle(@lines.add_line(line)) }
 pub fn Parser.finish(take self) -> Batch {
   @handle(@lines.end())
   for column in ["station", "week", "value"] {
-    if not @lines.names.has(column) { fail missing_column(column) }
+    match @lines.names.count(name => name == column) {
+      0 => fail missing_column(column)
+      1 => {}
+      else => fail BadInput { line: 1, message: "the header repeats the column \"{column}\"" }
+    }
   }
 
   Batch { names: @positions.keys(), weeks: take @weeks }
