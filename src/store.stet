@@ -114,9 +114,23 @@ fn begin(folder: Path, replaces_pages: Bool) -> Transaction {
   Transaction { view: Snapshot { manifest, file } }
 }
 
+// Whether `saved` is the snapshot's manifest, and the snapshot's file has been synced.
+spec fn is_ready(snapshot: Snapshot, saved: Manifest) -> Bool {
+  saved == snapshot.manifest
+    and any io.File.sync(file) returned _ { file.name == snapshot.file.name }
+}
+
 fn commit(folder: Path, take written: Snapshot) {
-  // The manifest is replaced only after a sync of the blocks.
-  claim before save_manifest(_, _) { io.File.sync returned _ }
+  // The manifest is replaced only after a sync of the file that has its blocks, all written by
+  // then.
+  claim before io.File.write_at(_, _, _) { io.File.sync never called }
+  claim before save_manifest(_, saved) {
+    if compact called {
+      any compact returned moved { is_ready(moved, saved) }
+    } else {
+      is_ready(written, saved)
+    }
+  }
 
   // The blocks that the manifest names are never removed. Until it's been replaced, only a file
   // of the next generation may be, and not the one that this change makes.
