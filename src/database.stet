@@ -96,22 +96,29 @@ pub fn init(folder: Path, settings: Settings) {
   store.create(folder)
   store.change(folder, (edit transaction) => {
     if transaction.view.get<Settings>(:settings) is not none { fail AlreadyMade {} }
-    transaction.put(:settings, settings)
+    write_settings(edit transaction, settings)
   })
 }
 
 // Replaces all the stretches with those of `cutoffs`, worked out from the readings.
 pub fn reindex(folder: Path, cutoffs: List<Cutoff>) {
-  store.change(folder, (edit transaction) => {
-    transaction.put(:settings, Settings { ..read_settings(transaction.view), cutoffs })
-    rebuild_pages(edit transaction, cutoffs)
-  }, replaces_pages: true)
+  store.change(
+    folder,
+    (edit transaction) => rebuild(edit transaction, cutoffs),
+    replaces_pages: true,
+  )
 }
 
-fn rebuild_pages(edit transaction: Transaction, cutoffs: [Cutoff]) {
+fn rebuild(edit transaction: Transaction, cutoffs: List<Cutoff>) {
   // No reading or name is lost.
   claim before Transaction.remove(_, key) { key is :page(_, _) }
-  claim never uses Transaction.put except [write_page]
+  claim never uses Transaction.put except [write_settings, write_page]
+
+  // The cutoffs that questions will use are those that get pages, and the same values still lead.
+  claim if succeeds { write_settings returned _ }
+  claim before write_settings(_, saved) {
+    saved.cutoffs == cutoffs and last read_settings returned had and saved.order == had.order
+  }
 
   // Each span in use gets a page for each cutoff, which is right even if the old ones weren't.
   claim every contents: Contents {
@@ -126,6 +133,7 @@ fn rebuild_pages(edit transaction: Transaction, cutoffs: [Cutoff]) {
     }
   }
 
+  write_settings(edit transaction, Settings { ..read_settings(transaction.view), cutoffs })
   for key in transaction.view.keys() {
     if key is :page(_, _) { transaction.remove(key) }
   }
@@ -230,6 +238,10 @@ fn add_week(edit pages: Map<Cutoff, Page>, week: Week, ranking: Ranking) {
 
     pages[cutoff].repair(week, Set.of(ranking.leaders(cutoff)))
   }
+}
+
+fn write_settings(edit transaction: Transaction, settings: Settings) {
+  transaction.put(:settings, settings)
 }
 
 fn write_names(edit transaction: Transaction, take names: List<Text>) {
