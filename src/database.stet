@@ -150,19 +150,64 @@ fn rebuild(edit transaction: Transaction, cutoffs: List<Cutoff>) {
 
 pub data Summary { settings: Settings, stations: Size, weeks: Size }
 
+// Whether each page that has been read is right for `contents`.
+spec fn read_pages_fit(contents: Contents) -> Bool {
+  every read_page(_, cutoff, span) returned stored { contents.has_page(cutoff, span, stored) }
+}
+
 // Reads every block, and fails unless the stretches match ranking every week afresh.
 pub fn check(snapshot: Snapshot) -> Summary {
-  settings = read_settings(snapshot)
-  for span in used_spans(snapshot) {
-    for cutoff, fresh in fresh_pages(snapshot, settings.cutoffs, span) {
-      if read_page(snapshot, cutoff, span) != fresh {
-        fail store.Problem.damaged("stretches that don't match the readings")
+  // It passes only if it has read each cutoff's page for each span in use, and they're all right.
+  claim every contents: Contents {
+    if succeeds and rankings_agree(contents) { read_pages_fit(contents) }
+  }
+
+  claim if succeeds {
+    read_settings returned result.settings and any used_spans(_) returned spans {
+      every span in spans {
+        every cutoff in result.settings.cutoffs { read_page(cutoff: cutoff, span: span) returned _ }
       }
     }
   }
 
+  settings = read_settings(snapshot)
+  spans = used_spans(snapshot)
+  for at, span in spans {
+    invariant every done in spans[..at] {
+      every cutoff in settings.cutoffs { read_page(cutoff: cutoff, span: done) returned _ }
+    }
+
+    invariant every contents: Contents {
+      if rankings_agree(contents) { read_pages_fit(contents) }
+    }
+
+    check_span(snapshot, settings.cutoffs, span)
+  }
+
   weeks = snapshot.keys().count(key => key is :readings(_))
   Summary { settings, stations: read_names(snapshot).size, weeks }
+}
+
+fn check_span(snapshot: Snapshot, cutoffs: [Cutoff], span: Span) {
+  claim every contents: Contents {
+    if succeeds and rankings_agree(contents) { read_pages_fit(contents) }
+  }
+
+  claim if succeeds {
+    every cutoff in cutoffs { read_page(cutoff: cutoff, span: span) returned _ }
+  }
+
+  fresh = fresh_pages(snapshot, cutoffs, span)
+  for at, cutoff in cutoffs {
+    invariant every done in cutoffs[..at] { read_page(cutoff: done, span: span) returned _ }
+    invariant every contents: Contents {
+      if rankings_agree(contents) { read_pages_fit(contents) }
+    }
+
+    if read_page(snapshot, cutoff, span) != fresh[cutoff] {
+      fail store.Problem.damaged("stretches that don't match the readings")
+    }
+  }
 }
 
 // The spans that have readings or pages.
