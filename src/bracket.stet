@@ -40,6 +40,19 @@ pub spec fn Bracket.encloses(self, contents: Contents, top: Int) -> Bool {
   }
 }
 
+// Whether the bracket settles every week that any stored cutoff could settle.
+pub spec fn Bracket.is_tight(self, contents: Contents, top: Int) -> Bool {
+  every cutoff in contents.settings.cutoffs {
+    every week in @period.first..=@period.last {
+      if contents.is_inside(@station, cutoff, week) {
+        cutoff > top or @inner.holds(week)
+      } else {
+        cutoff < top or not @outer.holds(week)
+      }
+    }
+  }
+}
+
 pub fn Bracket.bounds(self) -> Bounds {
   claim result.least == @period.weeks().count(week => @inner.holds(week))
   claim result.most == @period.weeks().count(week => @outer.holds(week))

@@ -34,6 +34,12 @@ spec fn Question.admits(self, contents: Contents, station: Int) -> Bool {
   contents.count_inside(station, @top, @period) >= @needed
 }
 
+spec fn Question.is_bracketed_tightly(self, bracket: Bracket) -> Bool {
+  bracket.period == @period and every contents: Contents {
+    if database.reads_agree(contents) { bracket.is_tight(contents, @top) }
+  }
+}
+
 spec fn Winner.is_right(self, contents: Contents, question: Question, lists_weeks: Bool) -> Bool {
   contents.names.get(@station) == @name and match @weeks {
     some(weeks) =>
@@ -84,6 +90,10 @@ pub fn answer(snapshot: Snapshot, question: Question, lists_weeks: Bool) -> Answ
   claim never uses database.read_ranking except [Bracket.qualifies, Bracket.qualifying_weeks]
   claim if not lists_weeks { Bracket.qualifying_weeks never called }
 
+  // No bracket leaves open a week that a stored cutoff settles.
+  claim before Bracket.qualifies(bracket, _, _, _) { question.is_bracketed_tightly(bracket) }
+  claim before Bracket.qualifying_weeks(bracket, _, _) { question.is_bracketed_tightly(bracket) }
+
   names = database.read_names(snapshot)
   (inner, outer) = cutoffs.nearest(database.read_settings(snapshot).cutoffs, question.top)
   brackets = read_brackets(snapshot, names.size, inner, outer, question.period)
@@ -92,6 +102,12 @@ pub fn answer(snapshot: Snapshot, question: Question, lists_weeks: Bool) -> Answ
   prove every contents: Contents {
     if database.reads_agree(contents) {
       brackets.all(bracket => bracket.encloses(contents, question.top))
+    }
+  }
+
+  prove every contents: Contents {
+    if database.reads_agree(contents) {
+      brackets.all(bracket => bracket.is_tight(contents, question.top))
     }
   }
 
