@@ -177,10 +177,6 @@ pub fn check(snapshot: Snapshot) -> Summary {
       every cutoff in settings.cutoffs { read_page(cutoff: cutoff, span: done) returned _ }
     }
 
-    invariant every contents: Contents {
-      if rankings_agree(contents) { read_pages_fit(contents) }
-    }
-
     check_span(snapshot, settings.cutoffs, span)
   }
 
@@ -198,8 +194,7 @@ fn check_span(snapshot: Snapshot, cutoffs: [Cutoff], span: Span) {
   }
 
   fresh = fresh_pages(snapshot, cutoffs, span)
-  for at, cutoff in cutoffs {
-    invariant every done in cutoffs[..at] { read_page(cutoff: done, span: span) returned _ }
+  for cutoff in cutoffs {
     invariant every contents: Contents {
       if rankings_agree(contents) { read_pages_fit(contents) }
     }

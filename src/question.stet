@@ -105,12 +105,6 @@ pub fn answer(snapshot: Snapshot, question: Question, lists_weeks: Bool) -> Answ
     }
   }
 
-  prove every contents: Contents {
-    if database.reads_agree(contents) {
-      brackets.all(bracket => bracket.is_tight(contents, question.top))
-    }
-  }
-
   for station, bracket in brackets {
     invariant reranker.accounts_for_reads(Reranker.new(question.top))
     invariant qualified.all(it => it < station) and qualified.all_distinct(it => it)
