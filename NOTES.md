@@ -10,6 +10,18 @@
   stations that did strictly better. So more than twenty stations can be in the top twenty.
 - **Does a week with no reading shorten the period?** Taken as no, since that would favor the
   station. "Three quarters" is of all the period's weeks, even those in which nobody reported.
+- **Do your files mark a missing reading with a number, such as -999?** Taken as no, and negative
+  values are allowed. So a station with -999 in every week is listed as the driest, against the
+  spirit of rule 4. A store could instead be given a least value, and refuse rows below it.
+- **Should a file whose last line has no line break be refused?** Taken as no, since CSV allows it.
+  But then a file that was cut short in its last value loads without a word: 125 becomes 1, or the
+  reading is withdrawn. Refusing would catch most such cuts, and some sound files too.
+- **Are two rows for one station and week in one load a correction?** Taken as yes, so the later one
+  stands. If they're really daily rows, or two gauges with one name, all but the last are dropped
+  without a word. Such a load could be refused instead.
+- **Should a change that fails give its disk space back at once?** Taken as no. The store is
+  unharmed, but what was written stays until the next change, so a load that filled the disk leaves
+  it full. Any change may also need room for a second copy of the store.
 
 ## Rules that must always hold
 1. I get the same stations, with the same weeks, as if every week were ranked afresh, whichever
@@ -27,10 +39,7 @@
 - A share of zero is refused. Asking for more weeks than the period has gives an empty answer.
 - Values are exact, with up to six decimal places and a size of about nine trillion. One that
   doesn't fit is refused and never rounded, since rounding could make a tie.
-- Negative values are allowed, so a marker such as -999 ranks as a real reading. Leave the value
-  empty to say that there's none.
-- If a load has two rows for one station and week, the later one stands. One bad row refuses the
-  whole load.
+- One bad row refuses the whole load.
 - A load is UTF-8. Its header has `station`, `week` and `value` once each, spelled just so and in
   any order. Other columns are ignored.
 - ASCII spaces around a value, a week or a station's name are dropped. Names are otherwise compared
