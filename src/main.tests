@@ -186,6 +186,28 @@ test "one bad row refuses the whole load" with scenarios {
   })
 }
 
+const broken_gauge = """
+  station,week,value
+  Ayr,2026-W01,-999
+  Bude,2026-W01,0
+  Ayr,2026-W02,-999
+  Bude,2026-W02,1.5
+  """
+
+const driest = "ask db --top 1 --from 2026-W01 --to 2026-W02 --at-least 3/4 --names-only"
+
+test "a broken gauge isn't listed as the driest station" with scenarios {
+  scenarios.run(main, autostart: false, () => {
+    expect_output("init db", "")
+    message = "line 2: \"-999\" is below zero; use --missing if it marks a week with no reading, "
+      + "or --allow-negative if it's a reading"
+    expect_error("load db", 1, message, broken_gauge)
+    expect_output(driest, "station\n")
+    expect_output("load db --missing -999", "", input: broken_gauge)
+    expect_output(driest, "station\nBude\n")
+  })
+}
+
 test "a store is made once, before it's used" with scenarios {
   with_january(() => {
     expect_error("init db", 1, "that folder has a store already")
