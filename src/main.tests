@@ -208,6 +208,81 @@ test "a broken gauge isn't listed as the driest station" with scenarios {
   })
 }
 
+// Ways to write a value or a mark. `number` is how it's printed, if it's a valid value.
+table Spelling     | text: Str | number: Str? {
+  empty            | ""        | none
+  zero             | "0"       | "0"
+  minus_zero       | "-0.0"    | "0"
+  small            | "2.5"     | "2.5"
+  small_padded     | " 2.50 "  | "2.5"
+  large            | "9999"    | "9999"
+  barely_negative  | "-1e-6"   | "-0.000001"
+  negative         | "-999"    | "-999"
+  negative_padded  | " -999.0" | "-999"
+  word             | "NA"      | none
+  word_padded      | "NA "     | none
+  word_in_lower    | "na"      | none
+  too_large        | "1e30"    | none
+  too_large_padded | "1.0e30"  | none
+}
+
+fn Spelling.matches(self, mark: Spelling) -> Bool {
+  if mark.number is none { @text.trim() == mark.text.trim() } else { @number == mark.number }
+}
+
+type Named = Spelling where it is not :empty
+type Values = List<Spelling> where it.size <= 4
+
+fn files_of(folder: Str) -> List<List<u8>?> {
+  ["manifest", "blocks.0", "blocks.1"].map(name => read_file_bytes("{folder}/{name}"))
+}
+
+test "a value is a reading, is just like an empty one, or refuses the load" (
+  values: Values,
+  named: List<Named>,
+  allows_negative: Bool,
+) with scenarios {
+  set_time_limit(120s)
+  var command = "load db"
+  if not named.is_empty() {
+    command.add(" --missing '{named.map(mark => mark.text).join(",")}'")
+  }
+
+  if allows_negative { command.add(" --allow-negative") }
+
+  // Ayr and Bude have a reading already. `plain` has an empty value in place of each mark.
+  var input = copy header, plain = copy header, readings = List<Text>(), bad_line: Int? = none
+  for at, value in values {
+    station = ["Ayr", "Elgin", "Bude", "Fife"][at]
+    input.add("{station},2026-W01,{value.text}\n")
+    if value is :empty or named.any(mark => value.matches(mark)) {
+      plain.add("{station},2026-W01,\n")
+    } else if value.number is some(number) and (allows_negative or not number.starts_with("-")) {
+      plain.add("{station},2026-W01,{number}\n")
+      readings.push(",{station},{number}\n")
+    } else {
+      bad_line = bad_line else at + 2
+    }
+  }
+
+  with_january(() => {
+    before = files_of("db")
+    found = run_command(command, input: input)
+    if bad_line is some(line) {
+      expect found.exit_code == 1 and found.stderr.starts_with("neartop: line {line}: ")
+      expect files_of("db") == before
+    } else {
+      expect found == CommandResult {}
+      ranks = run_command("rank db 2026-W01").stdout
+      expect readings.all(reading => ranks.contains(reading))
+      expect_output("init plain --cutoffs 1,3", "")
+      expect_output("load plain january.csv", "")
+      expect_output("load plain{if allows_negative { " --allow-negative" } else { "" }}", "", plain)
+      expect files_of("db") == files_of("plain")
+    }
+  })
+}
+
 test "a store is made once, before it's used" with scenarios {
   with_january(() => {
     expect_error("init db", 1, "that folder has a store already")
