@@ -10,9 +10,6 @@
   stations that did strictly better. So more than twenty stations can be in the top twenty.
 - **Does a week with no reading shorten the period?** Taken as no, since that would favor the
   station. "Three quarters" is of all the period's weeks, even those in which nobody reported.
-- **Do your files mark a missing reading with a number, such as -999?** Taken as no, and negative
-  values are allowed. So a station with -999 in every week is listed as the driest, against the
-  spirit of rule 4. A store could instead be given a least value, and refuse rows below it.
 - **Should a file whose last line has no line break be refused?** Taken as no, since CSV allows it.
   But then a file that was cut short in its last value loads without a word: 125 becomes 1, or the
   reading is withdrawn. Refusing would catch most such cuts, and some sound files too.
@@ -33,6 +30,8 @@
 6. A week is reranked only if the answer needs it, and at most once for a question.
 7. A load is kept whole or not at all, through a crash or beside another run, and a damaged file
    gives an error and never a wrong answer.
+8. A value that I named as missing leaves the store just as an empty value would.
+9. A refused load changes nothing.
 
 ## Other rules
 - A period includes both `--from` and `--to`. Weeks run from 0001-W01 to 9999-W52.
@@ -40,6 +39,8 @@
 - Values are exact, with up to six decimal places and a size of about nine trillion. One that
   doesn't fit is refused and never rounded, since rounding could make a tie.
 - One bad row refuses the whole load.
+- Spaces around a mark are dropped, and an empty mark is a bad command line. If `--missing` is given
+  more than once, all its marks count.
 - A load is UTF-8. Its header has `station`, `week` and `value` once each, spelled just so and in
   any order. Other columns are ignored.
 - ASCII spaces around a value, a week or a station's name are dropped. Names are otherwise compared

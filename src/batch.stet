@@ -3,8 +3,7 @@ import csv
 import system
 import ./calendar
 import ./calendar { Week }
-
-pub type Value = Decimal(6)
+import ./values { Notation, Value }
 
 // `station` is a position in the batch's own names. A row with no value withdraws a reading.
 pub data Row { station: Size, value: Value? }
@@ -15,19 +14,20 @@ pub data Batch { names: List<Text>, weeks: Map<Week, List<Row>> }
 pub data BadInput { line: Int, message: Text }
 
 pub unique type Parser {
+  notation: Notation,
   lines: csv.LineReader,
   positions: Map<Text, Size> = Map(),
   weeks: Map<Week, List<Row>> = Map(),
 }
 
-pub fn Parser.new() -> Parser {
+pub fn Parser.new(take notation: Notation) -> Parser {
   // `finish` refuses a repeated name if it's one that matters.
   options = csv.Options {
     header_rules: csv.HeaderRules { duplicate_names: :first },
     max_row_bytes: system.no_limit,
   }
 
-  Parser { lines: csv.named_line_reader_with(options) }
+  Parser { notation, lines: csv.named_line_reader_with(options) }
 }
 
 // `line` includes its line ending.
@@ -61,12 +61,8 @@ fn Parser.add_row(edit self) {
   if name.is_empty() { fail BadInput { line, message: "the station has no name" } }
   week = calendar.parse(week_text)
     else fail BadInput { line, message: "\"{week_text}\" isn't an ISO week, such as 2026-W05" }
-  value = Value.read(value_text)
-  if value is none and not value_text.is_empty() {
-    fail BadInput {
-      line,
-      message: "\"{value_text}\" isn't a number of up to 12 digits and 6 decimal places",
-    }
+  value = @notation.read(value_text) catch bad {
+    fail BadInput { line, message: "\"{value_text}\" {bad.message}" }
   }
 
   next_position = @positions.size

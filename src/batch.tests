@@ -1,5 +1,5 @@
 fn parse(text: Str) -> Batch {
-  var parser = Parser.new()
+  var parser = Parser.new(Notation { allows_negative: true })
   for line in text.split('\n') { parser.add_line("{line}\n") }
   parser.finish()
 }

@@ -1,10 +1,11 @@
 import io
 import system { FakeDisk }
 import ./cutoffs { any_rank }
+import ./values { Value }
 
 with Fs, Disk, FileInfo, FileControl = FakeDisk.new()
 
-fn load_one_reading(value: batch.Value?, week: Week = 0) {
+fn load_one_reading(value: Value?, week: Week = 0) {
   var weeks = Map<Week, List<Row>>()
   weeks[week] = [Row { station: 0, value }]
   load("db", Batch { names: ["Ayr"], weeks })

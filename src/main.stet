@@ -12,22 +12,29 @@ import ./report
 import ./settings { Order, Settings }
 import ./store
 import ./threshold { Threshold }
+import ./values { Marks, Notation }
 
 // Finds the stations that ranked among the leaders for most of a period.
 data Options { command: Command }
 
 type Command =
-  | init(store: cli.File, Init)  // make a store in a folder
-  | load(store: cli.File, file: cli.File?)  // add readings from CSV with station, week and value
-  | ask(store: cli.File, Ask)  // find the stations that stayed near the top
-  | rank(store: cli.File, week: WeekName)  // print one week's ranking
-  | stretches(store: cli.File, station: Text)  // print a station's stored stretches
-  | reindex(store: cli.File, cutoffs: Cutoffs)  // store stretches for other cutoffs, such as 5,20
-  | check(store: cli.File)  // check the whole store against its readings
+  | init(store: cli.File, Init)                   // make a store in a folder
+  | load(store: cli.File, file: cli.File?, Load)  // add readings from CSV: station, week and value
+  | ask(store: cli.File, Ask)                     // find the stations that stayed near the top
+  | rank(store: cli.File, week: WeekName)         // print one week's ranking
+  | stretches(store: cli.File, station: Text)     // print a station's stored stretches
+  | reindex(store: cli.File, cutoffs: Cutoffs)    // store stretches for other cutoffs, such as 5,20
+  | check(store: cli.File)                        // check the whole store against its readings
 
 data Init {
   cutoffs: Cutoffs = Cutoffs { chosen: [5, 10, 20, 50, 100] },  // the ranks to store stretches for
   leaders: Order = :lowest,                                     // which values rank first
+}
+
+// `missing` is a list so that a second --missing can't silently replace the first.
+data Load {
+  missing: List<Marks>,  // values that mean no reading, such as -999,NA
+  allow_negative: Bool,  // take values below zero as readings
 }
 
 data Ask {
@@ -41,6 +48,7 @@ data Ask {
 
 Options is cli.Cli { command as "COMMAND" }
 Init is cli.Cli { leaders as "--leaders" }
+Load is cli.Cli { missing as "--missing MARKS" }
 
 Ask is cli.Cli {
   top as "--top RANK", from as "--from WEEK", to as "--to WEEK", at_least as "--at-least SHARE"
@@ -53,7 +61,7 @@ fn run(command: Command) {
   match command {
     :init(folder, init) =>
       database.init(folder.path(), Settings { order: init.leaders, cutoffs: init.cutoffs.stored() })
-    :load(folder, file) => database.load(folder.path(), read_batch(file))
+    :load(folder, file, options) => database.load(folder.path(), read_batch(file, options))
     :ask(folder, options) => ask(folder.path(), options)
     :rank(folder, name) => print(report.ranks(store.open(folder.path()), name.week))
     :stretches(folder, name) => print(report.stretches(store.open(folder.path()), name))
@@ -72,8 +80,10 @@ fn ask(folder: Path, options: Ask) {
 }
 
 // Reads standard input if there's no file.
-fn read_batch(file: cli.File?) -> batch.Batch {
-  var input = io.reader_or_stdin(file?.path()), parser = batch.Parser.new()
+fn read_batch(file: cli.File?, options: Load) -> batch.Batch {
+  marks = options.missing.flat_map(it => it.named)
+  notation = Notation { marks, allows_negative: options.allow_negative }
+  var input = io.reader_or_stdin(file?.path()), parser = batch.Parser.new(notation)
   while input.read_until('\n') is some(line) { parser.add_line(concat([line, "\n"])) }
   parser.finish()
 }

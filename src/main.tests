@@ -208,6 +208,34 @@ test "a broken gauge isn't listed as the driest station" with scenarios {
   })
 }
 
+test "options hold for one load, and loading again with --missing mends a store" with scenarios {
+  scenarios.run(main, autostart: false, () => {
+    expect_output("init db", "")
+    expect_output("load db --allow-negative", "", input: broken_gauge)
+    expect run_command("load db", input: broken_gauge).exit_code == 1
+    expect_output("load db", "", input: header + "Cork,2026-W01,3")
+    expect_output(driest, "station\nAyr\n")
+    expect_output("load db --missing -999", "", input: broken_gauge)
+    expect run_command("load db", input: broken_gauge).exit_code == 1
+    expect_output(driest, "station\nBude\n")
+  })
+}
+
+test "the marks of every --missing count" with scenarios {
+  with_january(() => {
+    rows = "Ayr,2026-W01,9999\nBude,2026-W01,--\nCork,2026-W01,NA\n"
+    expect_output("load db --missing 9999 --missing=--,NA", "", input: header + rows)
+    expect_output("rank db 2026-W01", "rank,station,value\n1,Deal,12\n")
+  })
+}
+
+test "an empty mark is a bad command line" with scenarios {
+  with_january(() => {
+    refusal = run_command("load db late.csv --missing {each("''", "NA,", "'-999, ,NA'")}")
+    expect refusal.exit_code == 2 and refusal.stderr.contains("marks that aren't empty")
+  })
+}
+
 // Ways to write a value or a mark. `number` is how it's printed, if it's a valid value.
 table Spelling     | text: Str | number: Str? {
   empty            | ""        | none
@@ -554,7 +582,7 @@ test "after any loads and reindexes, ask prints what ranking afresh would" (
     var model = Model { order }
     for step in steps {
       match step {
-        :load(rows) => expect_output("load db", "", input: model.load(rows))
+        :load(rows) => expect_output("load db --allow-negative", "", input: model.load(rows))
         :reindex(cutoffs) => expect_output("reindex db {cutoffs_text(cutoffs)}", "")
       }
 

@@ -1,8 +1,9 @@
 import system { FakeDisk }
-import ./batch { Batch, Row, Value }
+import ./batch { Batch, Row }
 import ./cutoffs { Cutoffs }
 import ./settings { Order, Settings }
 import ./store
+import ./values { Value }
 
 with Fs, Disk, FileInfo, FileControl = FakeDisk.new()
 

@@ -1,7 +1,7 @@
 // What's chosen when a store is made.
 import bytes { Bytes }
-import ./batch { Value }
 import ./cutoffs { Cutoff }
+import ./values { Value }
 
 // Which values lead. For the driest stations, it's the lowest.
 pub type Order = lowest | highest
