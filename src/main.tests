@@ -311,6 +311,14 @@ test "a value is a reading, is just like an empty one, or refuses the load" (
   })
 }
 
+test "two rows that disagree refuse the load" with scenarios {
+  with_january(() => {
+    rows = "Ayr,2026-W05,40\nBude,2026-W05,2\nAyr,2026-W05,0\n"
+    expect_error("load db", 1, "the rows for \"Ayr\" in 2026-W05 disagree", header + rows)
+    expect_output("rank db 2026-W05", "rank,station,value\n")
+  })
+}
+
 test "a store is made once, before it's used" with scenarios {
   with_january(() => {
     expect_error("init db", 1, "that folder has a store already")
