@@ -20,8 +20,8 @@ spec fn is_repaired(before: Contents, after: Contents, week: Week) -> Bool {
   }
 }
 
-// Whether `revised` has the readings that `rows` leave of those in `earlier`. A station's last row
-// sets or withdraws its reading, and one with no row is left alone.
+// Whether `revised` has the readings that `rows` leave of those in `earlier`. Every row sets or
+// withdraws its station's reading, so none is dropped, and a station with no row is left alone.
 spec fn takes_rows(
   revised: Ranking,
   earlier: Ranking,
@@ -30,9 +30,13 @@ spec fn takes_rows(
   order: Order,
 ) -> Bool {
   every station: StationId {
-    revised.score_of(station) == match rows.last_where(row => ids.get(row.station) == station) {
-      some(row) => row.value.map(value => order.score(value))
-      none => earlier.score_of(station)
+    if rows.any(row => ids.get(row.station) == station) {
+      every row in rows {
+        ids.get(row.station) != station
+          or revised.score_of(station) == row.value.map(value => order.score(value))
+      }
+    } else {
+      revised.score_of(station) == earlier.score_of(station)
     }
   }
 }

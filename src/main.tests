@@ -319,6 +319,74 @@ test "two rows that disagree refuse the load" with scenarios {
   })
 }
 
+// Rows with the same number or with no reading, each in two spellings, for so few stations and
+// weeks that they often meet.
+data Repeat { is_elgin: Bool, is_later: Bool, amount: Bool?, is_respelled: Bool, place: u8 }
+type Repeats = List<Repeat> where it.size <= 6
+
+fn Repeat.station(self) -> Text {
+  if @is_elgin { "Elgin" } else { "Ayr" }
+}
+
+fn Repeat.week(self) -> Text {
+  if @is_later { "2026-W02" } else { "2026-W01" }
+}
+
+fn Repeat.line(self) -> Text {
+  spellings = match @amount {
+    some(true) => ["2.5", "2.50"]
+    some(false) => ["0", "-0"]
+    none => ["", "NA"]
+  }
+
+  "{@station()},{@week()},{spellings[if @is_respelled { 1 } else { 0 }]}\n"
+}
+
+test "in any order, rows that agree count as one, and others refuse the load" (rows: Repeats)
+    with scenarios {
+  set_time_limit(120s)
+  messages = rows
+    .filter(a => rows.any(b => {
+      a.station() == b.station() and a.week() == b.week() and a.amount != b.amount
+    }))
+    .map(row => "neartop: the rows for \"{row.station()}\" in {row.week()} disagree\n")
+
+  with_january(() => {
+    for store in ["shuffled", "apart"] {
+      expect_output("init {store} --cutoffs 1,3", "")
+      expect_output("load {store} january.csv", "")
+    }
+
+    before = files_of("db")
+    for row in rows {
+      expect_output("load apart --missing NA", "", input: header + row.line())
+    }
+
+    for (store, ordered) in [
+      ("db", copy rows[..]),
+      ("shuffled", rows.sorted_by(row => row.place)),
+    ] {
+      input = header + ordered.map(row => row.line()).join("")
+      found = run_command("load {store} --missing NA", input: input)
+      if not messages.is_empty() {
+        expect found.exit_code == 1 and messages.has(found.stderr)
+        expect files_of(store) == before
+        continue
+      }
+
+      expect found == CommandResult {}
+      for (command, rest) in [
+        ("rank", "2026-W01"),
+        ("rank", "2026-W02"),
+        ("ask", "--top 2 {in_january} --at-least 1"),
+        ("check", ""),
+      ] {
+        expect run_command("{command} {store} {rest}") == run_command("{command} apart {rest}")
+      }
+    }
+  })
+}
+
 test "a store is made once, before it's used" with scenarios {
   with_january(() => {
     expect_error("init db", 1, "that folder has a store already")
