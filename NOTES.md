@@ -13,9 +13,6 @@
 - **Should a file whose last line has no line break be refused?** Taken as no, since CSV allows it.
   But then a file that was cut short in its last value loads without a word: 125 becomes 1, or the
   reading is withdrawn. Refusing would catch most such cuts, and some sound files too.
-- **Are two rows for one station and week in one load a correction?** Taken as yes, so the later one
-  stands. If they're really daily rows, or two gauges with one name, all but the last are dropped
-  without a word. Such a load could be refused instead.
 - **Should a change that fails give its disk space back at once?** Taken as no. The store is
   unharmed, but what was written stays until the next change, so a load that filled the disk leaves
   it full. Any change may also need room for a second copy of the store.
@@ -31,7 +28,8 @@
 7. A load is kept whole or not at all, through a crash or beside another run, and a damaged file
    gives an error and never a wrong answer.
 8. A value that I named as missing leaves the store just as an empty value would.
-9. A refused load changes nothing.
+9. The order of a load's rows never changes whether it's accepted, or any answer afterwards.
+10. A refused load changes nothing.
 
 ## Other rules
 - A period includes both `--from` and `--to`. Weeks run from 0001-W01 to 9999-W52.
@@ -47,6 +45,8 @@
   exactly, so Ayr and AYR are two stations.
 - A station is known from the first row that names it, even if it has no readings left.
 - Answers are in the byte order of the stations' names.
+- Stations are decided in the order in which they became known. So the order of rows can change how
+  many weeks `--explain` says were reranked, though never the answer.
 - Changes wait for each other. A question never waits, and sees the last finished change.
 - In a store's folder, `manifest` and `blocks.0` up to one past the current `blocks.N` are the
   store's, to replace or remove. N grows by at most one with each change. Other files are left alone.

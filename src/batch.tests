@@ -45,6 +45,15 @@ test "a value is never rounded, since that could make a tie" {
   expect parse_row("Ayr,0001-W01,999999999999.999999").weeks[0][0].value == 999999999999.999999
 }
 
+test "rows disagree only within one station and week, however far apart they are" {
+  rows = "Ayr,0001-W01,1\nBude,0001-W01,2\nBude,0001-W02,1\nAyr,0001-W02,2\nCork,0001-W02,\n"
+  expect parse_row("{rows}Bude,0001-W02,1.0\nCork,0001-W02,") succeeds
+  expect parse_row("{rows} Bude ,0001-W02,{each("2", "1.000001", "")}") fails Disagreement {
+    station: "Bude",
+    week: 1,
+  }
+}
+
 const columns: List<(Text, Text)> = [
   ("station", "Ayr"),
   ("week", "0001-W01"),

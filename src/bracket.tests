@@ -24,7 +24,7 @@ fn store_of(history: [Standing]) -> Snapshot {
   }
 
   database.init("db", Settings { order: :lowest, cutoffs: [any_rank] })
-  database.load("db", Batch { names: ["Ayr"], weeks })
+  database.load("db", Batch.new(["Ayr"], weeks))
   store.open("db")
 }
 

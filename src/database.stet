@@ -2,7 +2,7 @@
 part loading
 
 import bytes { Bytes }
-import ./batch { Batch, Row }
+import ./batch { Batch, Row, rows_agree }
 import ./calendar { Period, Week }
 import ./contents { Contents }
 import ./cutoffs { Cutoff }

@@ -8,7 +8,7 @@ with Fs, Disk, FileInfo, FileControl = FakeDisk.new()
 fn load_one_reading(value: Value?, week: Week = 0) {
   var weeks = Map<Week, List<Row>>()
   weeks[week] = [Row { station: 0, value }]
-  load("db", Batch { names: ["Ayr"], weeks })
+  load("db", Batch.new(["Ayr"], weeks))
 }
 
 fn make_store() {

@@ -142,6 +142,7 @@ fn revise_span(
   weeks: [Week],
 ) {
   proved require weeks.all_distinct(week => week), weeks.all(week => page.span_of(week) == span)
+  proved require ids.all_distinct(id => id)
   claim before read_ranking(_, week) {
     weeks.has(week) and write_ranking(week: week) never returned _
   }
@@ -230,6 +231,7 @@ fn revise_span(
 }
 
 fn with_rows(earlier: Ranking, rows: [Row], ids: [StationId], order: Order) -> Ranking {
+  proved require rows_agree(rows), ids.all_distinct(id => id)
   claim result.has_no_repeats()
   claim if earlier.has_no_repeats() { takes_rows(result, earlier, rows, ids, order) }
 
@@ -328,6 +330,7 @@ fn register(edit transaction: Transaction, names: [Text]) -> List<StationId> {
   // Known stations keep their ids, no name gets two, and the list that's left has each of `names`
   // at its id.
   claim write_names.calls.size <= 1
+  claim if succeeds and names.all_distinct(name => name) { result.all_distinct(id => id) }
   claim every before: Contents {
     if succeeds and reads_agree(before) and before.names.all_distinct(name => name) {
       (write_names returned _ or lists_ids(before.names, names, result))

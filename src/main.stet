@@ -3,6 +3,7 @@ import cli
 import io
 import system
 import ./batch
+import ./calendar
 import ./calendar { Period, WeekName }
 import ./cutoffs { Cutoff, Cutoffs }
 import ./database
@@ -96,6 +97,8 @@ fn main() -> u8 {
   run(options.command) catch e {
     return match e {
       batch.BadInput(bad) => complain(refused, "line {bad.line}: {bad.message}")
+      batch.Disagreement(rows) =>
+        complain(refused, "the rows for \"{rows.station}\" in {calendar.name(rows.week)} disagree")
       database.AlreadyMade(_) => complain(refused, "that folder has a store already")
       report.UnknownStation(unknown) => complain(refused, "there's no station \"{unknown.name}\"")
       store.Problem(:no_store) => complain(refused, "that folder has no store; make one with init")

@@ -619,22 +619,46 @@ fn Model.answer(self, top: Int, first: Int, last: Int, needed: Int) -> Text {
   out
 }
 
-// Takes the rows into the model, and returns them as CSV.
-fn Model.load(edit self, all_rows: [Rows]) -> Text {
-  var input = copy header
+// A row of a load: its station and week, and its amount.
+type Cell = ((Int, Int), Amount?)
+
+fn cells_of(all_rows: [Rows]) -> List<Cell> {
+  var cells = List<Cell>()
   for rows in all_rows {
     (first, last) = weeks_between(rows.from, rows.to else rows.from)
-    value = rows.amount.map(amount => "{amount}") else ""
-    for week in first..=last {
-      input.add("{csv_name(rows.station)},{calendar.name(week)},{value}\n")
-      match rows.amount {
-        some(amount) => @amounts[(rows.station, week)] = amount
-        none => _ = @amounts.swap_remove((rows.station, week))
-      }
-    }
+    for week in first..=last { cells.push(((rows.station, week), rows.amount)) }
+  }
+
+  cells
+}
+
+fn csv_of(cells: [Cell]) -> Text {
+  var input = copy header
+  for ((station, week), amount) in cells {
+    input.add("{csv_name(station)},{calendar.name(week)},{amount.map(it => "{it}") else ""}\n")
   }
 
   input
+}
+
+// Loads the rows into the store and the model. If some disagree, that has to be refused, and it's
+// tried again without those that a later row contradicts.
+fn Model.load(edit self, all_rows: [Rows]) {
+  command = "load db --allow-negative"
+  cells = cells_of(all_rows)
+  latest = Map.of_pairs(cells)
+  agreeing = cells.filter(((key, amount)) => latest[key] == amount)
+  if agreeing.size < cells.size {
+    expect run_command(command, input: csv_of(cells)).exit_code == 1
+  }
+
+  expect_output(command, "", input: csv_of(agreeing))
+  for key, amount in latest {
+    match amount {
+      some(reading) => @amounts[key] = reading
+      none => _ = @amounts.swap_remove(key)
+    }
+  }
 }
 
 fn csv_name(station: Int) -> Text {
@@ -658,7 +682,7 @@ test "after any loads and reindexes, ask prints what ranking afresh would" (
     var model = Model { order }
     for step in steps {
       match step {
-        :load(rows) => expect_output("load db --allow-negative", "", input: model.load(rows))
+        :load(rows) => model.load(rows)
         :reindex(cutoffs) => expect_output("reindex db {cutoffs_text(cutoffs)}", "")
       }
 

@@ -29,14 +29,16 @@ fn entries_of(table: [Amount?]) -> List<Entry> {
   })
 }
 
+// An entry that a later one corrects is left out, since a load's rows have to agree.
 fn load(entries: [Entry]) {
   var weeks = Map<Week, List<Row>>()
   for entry in entries {
+    if entry.amount != model_amount(entries, entry.station, entry.week) { continue }
     value = entry.amount.map(amount => Value.units(amount))
     weeks.get_or_insert(entry.week, []).push(Row { station: entry.station, value })
   }
 
-  database.load("db", Batch { names, weeks })
+  database.load("db", Batch.new(names, weeks))
 }
 
 fn init(order: Order, chosen: [Top]) {

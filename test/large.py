@@ -22,14 +22,18 @@ def run(*arguments, stdin=""):
 def load(cells):
     """Gives each (station, week) a new reading, or sometimes none. Whole numbers make many ties."""
     rows = ["station,week,value"]
+    values = {}  # A cell that comes twice has the same value, since a load's rows have to agree.
     for station, week in cells:
-        if random.random() < 0.03:
-            value = ""
+        if (station, week) in values:
+            value = values[station, week]
+        elif random.random() < 0.03:
+            value = random.choice(["", "-999", "NA"])
             readings[week].pop(station, None)
         else:
             value = readings[week][station] = round(wetness[station] * random.uniform(0.5, 1.5))
+        values[station, week] = value
         rows.append(f"{station},{week_names[week]},{value}")
-    run("load", "db", stdin="\n".join(rows))
+    run("load", "db", "--missing", "-999,NA", stdin="\n".join(rows))
 
 
 def stretches(weeks):
