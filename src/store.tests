@@ -129,3 +129,16 @@ test "changes touch no file that the store couldn't have written" (others: List<
   expect not io.exists("db/blocks.0")
   for name in names { expect io.read_text("db/{name}") == name }
 }
+
+test "a change that writes nothing frees the space of one that filled the disk" {
+  create("db")
+  write(:stations, "x".repeat(500))
+  for _ in 0..2 { write(:settings, "y".repeat(500)) }
+  used = io.list("db").sum(entry => entry.stat.size)
+
+  // This leaves most of the file out of date, so it moves the blocks, and runs out of room.
+  Fs.free_bytes = 300
+  expect write(:settings, "z") fails io.Error { reason: :full, .. }
+  change("db", (edit _transaction) => {})
+  expect io.list("db").sum(entry => entry.stat.size) == used
+}
