@@ -142,3 +142,35 @@ test "a change that writes nothing frees the space of one that filled the disk" 
   change("db", (edit _transaction) => {})
   expect io.list("db").sum(entry => entry.stat.size) == used
 }
+
+type Length = Int where 0 <= it <= 60
+type Lengths = List<Length> where it.size <= 5
+
+fn used_bytes() -> Int { io.list("db").sum(entry => entry.stat.size) }
+
+test "wherever the disk fills, the next change gets all of the space back" (
+  earlier: Lengths,
+  length: Length,
+) {
+  create("db")
+  write(:stations, "x".repeat(100))
+  for size in earlier { write(:settings, "y".repeat(size * 5)) }
+  used = used_bytes()
+
+  // It starts with just the room to replace the manifest, and gets more until the change fits.
+  var room = io.read("db/manifest").size
+  loop {
+    Fs.free_bytes = room
+    fits = {
+      write(:settings, "z".repeat(length))
+      true
+    } catch io.Error { reason: :full, .. } {
+      false
+    }
+
+    if fits { break }
+    change("db", (edit _transaction) => {})
+    expect used_bytes() == used
+    room += 7
+  }
+}
