@@ -508,6 +508,16 @@ test "reindex mends a page that was cut off the end of the file" with scenarios 
   })
 }
 
+test "a load of just a header frees the space that a failed change left" with scenarios {
+  with_january(() => {
+    before = files_of("db")
+    write_file("db/blocks.0", concat([read_file_bytes("db/blocks.0") else [], "left behind"]))
+    write_file("db/blocks.1", "left behind")
+    expect_output("load db", "", input: header)
+    expect files_of("db") == before
+  })
+}
+
 test "a load leaves a dated copy of the blocks alone" with scenarios {
   with_january(() => {
     blocks = read_file_bytes("db/blocks.0") else panic("the blocks haven't moved yet")

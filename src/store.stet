@@ -102,6 +102,12 @@ pub fn change<E>(folder: Path, work: fn(edit Transaction) fails E, replaces_page
 }
 
 fn begin(folder: Path, replaces_pages: Bool) -> Transaction {
+  // The blocks that the manifest names are never removed.
+  claim never uses io.remove except [remove_blocks]
+  claim before remove_blocks(_, generation, _) {
+    last read_manifest returned some(current) and generation != current.generation
+  }
+
   manifest = read_manifest(folder) else fail Problem.no_store
   file = io.open_to_write(blocks_path(folder, manifest.generation), create: manifest.end == 0)
   file_size = file.size()
@@ -110,7 +116,10 @@ fn begin(folder: Path, replaces_pages: Bool) -> Transaction {
     if extent.offset + extent.size > file_size { fail Problem.damaged("the end of the blocks") }
   }
 
+  // What a failed change wrote is dropped first, since it may have filled the disk. That needn't be
+  // durable, because every change does it.
   file.resize(manifest.end)
+  remove_blocks(folder, manifest.generation + 1, durable: false)
   Transaction { view: Snapshot { manifest, file } }
 }
 
@@ -132,14 +141,10 @@ fn commit(folder: Path, take written: Snapshot) {
     }
   }
 
-  // The blocks that the manifest names are never removed. Until it's been replaced, only a file
-  // of the next generation may be, and not the one that this change makes.
+  // Nothing is removed until the manifest has been replaced, and then not the blocks that it names.
   claim never uses io.remove except [remove_blocks]
-  claim before remove_blocks(_, generation) {
-    (save_manifest never called
-        and io.create_new never called
-        and generation == written.manifest.generation + 1)
-      or (last save_manifest(_, saved) returned _ and generation != saved.generation)
+  claim before remove_blocks(_, generation, _) {
+    last save_manifest(_, saved) returned _ and generation != saved.generation
   }
 
   live_bytes = written.manifest.extents.values().sum(extent => extent.size)
@@ -148,7 +153,7 @@ fn commit(folder: Path, take written: Snapshot) {
   save_manifest(folder, next.manifest)
 
   // The change has been made, so this mustn't report it as failed. The next one tries again.
-  remove_other_generations(folder, next.manifest.generation) catch e {
+  remove_earlier_generations(folder, next.manifest.generation) catch e {
     Log.line("couldn't remove old blocks: {e}")
   }
 }
@@ -157,7 +162,6 @@ fn commit(folder: Path, take written: Snapshot) {
 fn compact(folder: Path, from: Snapshot) -> Snapshot {
   generation = from.manifest.generation + 1
   path = blocks_path(folder, generation)
-  remove_blocks(folder, generation)  // An interrupted change may have begun this file.
   file = io.create_new(path, replacing: blocks_path(folder, from.manifest.generation))
   io.sync_parent(path)
   var to = Snapshot { manifest: Manifest { generation }, file }
@@ -168,16 +172,16 @@ fn compact(folder: Path, from: Snapshot) -> Snapshot {
   to
 }
 
-// A change can leave behind an earlier generation or the next one. A higher number isn't the
-// store's.
-fn remove_other_generations(folder: Path, current: Size) {
+fn remove_earlier_generations(folder: Path, current: Size) {
   for name in io.list_names(folder) {
     generation = generation_of(name) else continue
-    if generation < current or generation == current + 1 { remove_blocks(folder, generation) }
+    if generation < current { remove_blocks(folder, generation) }
   }
 }
 
-fn remove_blocks(folder: Path, generation: Size) { io.remove(blocks_path(folder, generation)) }
+fn remove_blocks(folder: Path, generation: Size, durable: Bool = true) {
+  io.remove(blocks_path(folder, generation), durable)
+}
 
 // The file is a checksum of the manifest, and then the manifest. Returns none if there's no store.
 fn read_manifest(folder: Path) -> Manifest? {

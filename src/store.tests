@@ -80,7 +80,7 @@ test "rewriting a block doesn't make the store grow, or lose the others" {
   expect read(:stations) == "kept"
   expect read(:settings) == "round 49"
   expect io.list_names("db").count(name => name.starts_with("blocks.")) == 2
-  expect io.list("db").sum(entry => entry.stat.size) < 200
+  expect used_bytes() < 200
 }
 
 test "a damaged block is still reported after it has been moved" {
@@ -134,13 +134,13 @@ test "a change that writes nothing frees the space of one that filled the disk" 
   create("db")
   write(:stations, "x".repeat(500))
   for _ in 0..2 { write(:settings, "y".repeat(500)) }
-  used = io.list("db").sum(entry => entry.stat.size)
+  used = used_bytes()
 
   // This leaves most of the file out of date, so it moves the blocks, and runs out of room.
   Fs.free_bytes = 300
   expect write(:settings, "z") fails io.Error { reason: :full, .. }
   change("db", (edit _transaction) => {})
-  expect io.list("db").sum(entry => entry.stat.size) == used
+  expect used_bytes() == used
 }
 
 type Length = Int where 0 <= it <= 60
