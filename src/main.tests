@@ -572,6 +572,51 @@ test "a store that's being made doesn't look damaged" with scenarios {
   with_january(() => check_concurrent(first, second, reads: ["check new"]))
 }
 
+test "a series of loads with marks, negative readings and repeated rows" with scenarios {
+  ever_driest = "ask db --top 1 {in_january} --at-least 1"
+  scenarios.run(main, autostart: false, () => {
+    expect_output("init db --cutoffs 1,3", "")
+    refusal = run_command("load db", input: broken_gauge)
+    expect refusal.exit_code == 1 and refusal.stderr.contains("--missing")
+
+    marked = """
+      Ayr,2026-W01,-999
+      Bude,2026-W01,0
+      Cork,2026-W01,4.5
+      Ayr,2026-W02,-999.0
+      Bude,2026-W02,1.5
+      Cork,2026-W02,3
+      Ayr,2026-W03,NA
+      Bude,2026-W03,6
+      Cork,2026-W03,2
+      Ayr,2026-W04,7
+      Bude,2026-W04,-0
+      Cork,2026-W04,2.5
+      """
+
+    expect_output("load db --missing -999,NA", "", input: header + marked)
+    twice = "Cork,2026-W02,0\nAyr,2026-W01,40\nBude,2026-W01,2\nAyr,2026-W01,0\n"
+    expect_error("load db", 1, "the rows for \"Ayr\" in 2026-W01 disagree", header + twice)
+    expect_output(
+      ever_driest,
+      "station,count,weeks\nBude,3,2026-W01..2026-W02 2026-W04\nCork,1,2026-W03\n",
+    )
+
+    agreeing = "Bude,2026-W01,-999\nAyr,2026-W02,-2.5\nBude,2026-W01,\nAyr,2026-W02,-2.50\n"
+    expect_output("load db --allow-negative --missing -999", "", input: header + agreeing)
+    expect_error(
+      "load db --missing NA",
+      1,
+      "the rows for \"Cork\" in 2026-W03 disagree",
+      header + "Cork,2026-W03,2\nCork,2026-W03,NA\n",
+    )
+    expect_output(
+      ever_driest,
+      "station,count,weeks\nAyr,1,2026-W02\nBude,1,2026-W04\nCork,2,2026-W01 2026-W03\n",
+    )
+  })
+}
+
 // The names are in byte order. Some differ only in case, or begin with another, or need quotes.
 const stations: List<Text> = ["Ayr", "Ayr, North", "Bude", "ayr", "Étain"]
 
