@@ -1,21 +1,7 @@
 # Notes
 
 ## Open questions about the spec
-- **Which weeks may be reranked?** The spec reranks "only the weeks needed for undecided stations",
-  but also has answers list each station's qualifying weeks. A station that's accepted early can
-  still have weeks that lie between the two stored cutoffs, and only a rerank tells whether those
-  qualify. So *deciding* reranks for undecided stations alone, and *listing* then reranks the open
-  weeks of the stations in the answer. `--names-only` skips the listing.
-- **What rank follows a tie?** Taken as 1, 1, 3: a station's rank is one more than the number of
-  stations that did strictly better. So more than twenty stations can be in the top twenty.
-- **Does a week with no reading shorten the period?** Taken as no, since that would favor the
-  station. "Three quarters" is of all the period's weeks, even those in which nobody reported.
-- **Should a file whose last line has no line break be refused?** Taken as no, since CSV allows it.
-  But then a file that was cut short in its last value loads without a word: 125 becomes 1, or the
-  reading is withdrawn. Refusing would catch most such cuts, and some sound files too.
-- **Should a change that fails give its disk space back at once?** Taken as no. The store is
-  unharmed, but what was written stays until the next change, so a load that filled the disk leaves
-  it full. Any change may also need room for a second copy of the store.
+None.
 
 ## Rules that must always hold
 1. I get the same stations, with the same weeks, as if every week were ranked afresh, whichever
@@ -32,6 +18,13 @@
 10. A refused load changes nothing.
 
 ## Other rules
+The owner has settled the first five.
+- Deciding reranks for undecided stations alone. Listing the winners' weeks may then rerank more.
+- Ties rank 1, 1, 3, so more than twenty stations can be in the top twenty.
+- A share is of all the period's weeks, even those in which nobody reported.
+- A last line with no line break is accepted.
+- A change that fails gives its disk space back at the next change. Any change may need room for a
+  second copy of the store.
 - A period includes both `--from` and `--to`. Weeks run from 0001-W01 to 9999-W52.
 - A share of zero is refused. Asking for more weeks than the period has gives an empty answer.
 - Values are exact, with up to six decimal places and a size of about nine trillion. One that
