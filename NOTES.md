@@ -16,6 +16,9 @@ None.
 8. A value that I named as missing leaves the store just as an empty value would.
 9. The order of a load's rows never changes whether it's accepted, or any answer afterwards.
 10. A refused load changes nothing.
+11. A station wins a season exactly when a plain question over that season's weeks would list it,
+    and with the same weeks.
+12. A week outside the seasons never counts, and is never reranked.
 
 ## Other rules
 The owner has settled the first five.
@@ -26,7 +29,12 @@ The owner has settled the first five.
 - A change that fails gives its disk space back at the next change. Any change may need room for a
   second copy of the store.
 - A period includes both `--from` and `--to`. Weeks run from 0001-W01 to 9999-W52.
-- A share of zero is refused. Asking for more weeks than the period has gives an empty answer.
+- A share of zero is refused. Asking for more weeks than the period has gives an empty answer, and
+  so does asking for more years than `--years` has. A season that's too short for `--at-least` is lost.
+- With `--in-years`, deciding a station stops once enough seasons are won or lost, and skips a season
+  that's settled for it. Weeks that were reranked for other stations count toward both. Listing
+  reranks a qualifying station's lost season only until it's lost.
+- With `--in-years`, a row's weeks stop at the ends of its season, even where seasons touch.
 - Values are exact, with up to six decimal places and a size of about nine trillion. One that
   doesn't fit is refused and never rounded, since rounding could make a tie.
 - One bad row refuses the whole load.
