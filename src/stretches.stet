@@ -14,10 +14,34 @@ pub Stretches is Shown {
 
 pub fn Stretches.new() -> Stretches { Stretches {} }
 
+// The weeks of some periods, which are in order. Those that touch become one stretch.
+pub fn Stretches.of(periods: [Period]) -> Stretches {
+  require every at in 1..periods.size { periods[at - 1].last < periods[at].first }
+  claim every week: Int { result.holds(week) == covers(periods, week) }
+
+  var joined = Stretches.new()
+  for period in periods { joined.append(Stretches { runs: [period] }) }
+  joined
+}
+
 pub spec fn Stretches.holds(self, week: Int) -> Bool { covers(@runs, week) }
 
 spec fn covers(runs: [Period], week: Int) -> Bool {
   any run in runs { run.first <= week <= run.last }
+}
+
+// Each of its weeks once, in order.
+pub spec fn Stretches.weeks(self) -> List<Int> {
+  claim every week: Int { result.has(week) == @holds(week) }
+  claim every at in 1..result.size { result[at - 1] < result[at] }
+
+  @runs.flat_map(run => run.weeks())
+}
+
+pub fn Stretches.size(self) -> Int {
+  claim result == @weeks().size
+
+  @runs.sum(run => run.size())
 }
 
 pub fn Stretches.is_empty(self) -> Bool { @runs.is_empty() }
@@ -33,11 +57,13 @@ pub fn Stretches.count_in(self, period: Period) -> Int {
   claim result == period.weeks().count(week => @holds(week))
 
   var count = 0
-  for at, run in @runs {
+  for at in @first_reaching(period.first)..@runs.size {
     invariant count == period.weeks().count(week => covers(@runs[..at], week))
 
+    run = @runs[at]
+    if run.first > period.last { break }
     proof one_more_run(self, at, period.first, period.last + 1)
-    count += max(min(run.last, period.last) - max(run.first, period.first) + 1, 0)
+    count += min(run.last, period.last) - max(run.first, period.first) + 1
   }
 
   count
@@ -48,9 +74,11 @@ pub fn Stretches.weeks_in(self, period: Period) -> List<Week> {
   claim result == period.weeks().filter(week => @holds(week))
 
   var weeks = List<Week>()
-  for at, run in @runs {
+  for at in @first_reaching(period.first)..@runs.size {
     invariant weeks == period.weeks().filter(week => covers(@runs[..at], week))
 
+    run = @runs[at]
+    if run.first > period.last { break }
     proof one_more_run(self, at, period.first, period.last + 1)
     spec earlier = weeks
     from = max(run.first, period.first)
@@ -62,6 +90,20 @@ pub fn Stretches.weeks_in(self, period: Period) -> List<Week> {
   }
 
   weeks
+}
+
+// Counts the weeks that `other` has too.
+pub fn Stretches.count_shared(self, other: Stretches) -> Int {
+  claim result == other.weeks().count(week => @holds(week))
+
+  other.runs.sum(run => @count_in(run))
+}
+
+// Lists the weeks that `other` has too, in order.
+pub fn Stretches.shared_weeks(self, other: Stretches) -> List<Week> {
+  claim result == other.weeks().filter(week => @holds(week))
+
+  other.runs.flat_map(run => @weeks_in(run))
 }
 
 // Adds a week, which may lengthen a stretch or join two.

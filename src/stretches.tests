@@ -42,3 +42,16 @@ test "stretches that meet become one when they're appended" {
   stretches.append(stretches_of([4, 6]))
   expect stretches == stretches_of([0, 2, 3, 4, 6])
 }
+
+test "periods that touch become one stretch" {
+  stretches = Stretches.of([(0, 1), (2, 3), (5, 5)].map(((first, last)) => Period { first, last }))
+  expect stretches == stretches_of([0, 1, 2, 3, 5])
+  expect stretches.size() == 5
+}
+
+test "the shared weeks are those that are in both" (own: List<FewWeeks>, other: List<FewWeeks>) {
+  (a, b) = (stretches_of(own.map(it => Week(it))), stretches_of(other.map(it => Week(it))))
+  both = List.filled_by(12, week => Week(week)).filter(week => a.has(week) and b.has(week))
+  expect a.shared_weeks(b) == both
+  expect a.count_shared(b) == both.size
+}
