@@ -1,7 +1,8 @@
 // Settles one station's part in a question from the stretches at the two nearest stored cutoffs.
 // A week that those leave open is reranked.
-import ./calendar { Period, Week }
+import ./calendar { Week }
 import ./contents { Contents }
+import ./contest { Contest }
 import ./database
 import ./ranking { StationId }
 import ./reranker { Reranker }
@@ -10,7 +11,7 @@ import ./stretches { Stretches }
 
 // `inner` has the station's weeks inside a cutoff that's at most the question's, so they all
 // qualify. `outer` has those inside one that's at least the question's, so no others do.
-pub data Bracket { station: StationId, period: Period, inner: Stretches, outer: Stretches }
+pub data Bracket { station: StationId, inner: Stretches, outer: Stretches }
 
 // The least and the most that a station's count of qualifying weeks can be.
 pub data Bounds { least: Int, most: Int }
@@ -30,20 +31,18 @@ pub fn Bounds.verdict(self, needed: Int) -> Verdict {
 }
 
 // Whether the bracket is right about the weeks in which the station is inside the cutoff `top`.
-pub spec fn Bracket.encloses(self, contents: Contents, top: Int) -> Bool {
-  every week in @period.first..=@period.last {
-    if contents.is_inside(@station, top, week) {
-      @outer.holds(week)
-    } else {
-      not @inner.holds(week)
-    }
-  }
+pub spec fn Bracket.encloses(self, contents: Contents, top: Int, period: Stretches) -> Bool {
+  every week in period.weeks() { @is_right_about(week, contents, top) }
+}
+
+pub spec fn Bracket.is_right_about(self, week: Int, contents: Contents, top: Int) -> Bool {
+  if contents.is_inside(@station, top, week) { @outer.holds(week) } else { not @inner.holds(week) }
 }
 
 // Whether the bracket settles every week that any stored cutoff could settle.
-pub spec fn Bracket.is_tight(self, contents: Contents, top: Int) -> Bool {
+pub spec fn Bracket.is_tight(self, contents: Contents, top: Int, period: Stretches) -> Bool {
   every cutoff in contents.settings.cutoffs {
-    every week in @period.first..=@period.last {
+    every week in period.weeks() {
       if contents.is_inside(@station, cutoff, week) {
         cutoff > top or @inner.holds(week)
       } else {
@@ -53,24 +52,24 @@ pub spec fn Bracket.is_tight(self, contents: Contents, top: Int) -> Bool {
   }
 }
 
-pub fn Bracket.bounds(self) -> Bounds {
-  claim result.least == @period.weeks().count(week => @inner.holds(week))
-  claim result.most == @period.weeks().count(week => @outer.holds(week))
+pub fn Bracket.bounds(self, period: Stretches) -> Bounds {
+  claim result.least == period.weeks().count(week => @inner.holds(week))
+  claim result.most == period.weeks().count(week => @outer.holds(week))
 
-  Bounds { least: @inner.count_in(@period), most: @outer.count_in(@period) }
+  Bounds { least: @inner.count_shared(period), most: @outer.count_shared(period) }
 }
 
 // Whether only a rerank can tell if the week qualifies.
-pub spec fn Bracket.is_open(self, week: Int) -> Bool {
-  @period.has(week) and @outer.holds(week) and not @inner.holds(week)
+pub spec fn Bracket.is_open(self, period: Stretches, week: Int) -> Bool {
+  period.holds(week) and @outer.holds(week) and not @inner.holds(week)
 }
 
 // The weeks that only a rerank can settle.
-fn Bracket.open_weeks(self) -> List<Week> {
+fn Bracket.open_weeks(self, period: Stretches) -> List<Week> {
   claim result
-    == @period.weeks().filter(week => @outer.holds(week)).filter(week => not @inner.holds(week))
+    == period.weeks().filter(week => @outer.holds(week)).filter(week => not @inner.holds(week))
 
-  possible = @outer.weeks_in(@period)
+  possible = @outer.shared_weeks(period)
   var open = List<Week>()
   for week in possible {
     if not @inner.has(week) { open.push(week) }
@@ -79,9 +78,9 @@ fn Bracket.open_weeks(self) -> List<Week> {
   open
 }
 
-// Whether the station has `needed` qualifying weeks. It reranks open weeks only until the bounds
+// Whether the station wins the contest. It reranks open weeks only until the bounds
 // settle that, and starts with those that were reranked already, which cost nothing.
-pub fn Bracket.qualifies(self, needed: Int, snapshot: Snapshot, edit reranker: Reranker) -> Bool {
+pub fn Bracket.wins(self, contest: Contest, snapshot: Snapshot, edit reranker: Reranker) -> Bool {
   spec top = old reranker.top
   claim if succeeds { reranker.accounts_for_reads(old reranker) }
   claim before database.read_ranking(_, week) {
@@ -89,40 +88,39 @@ pub fn Bracket.qualifies(self, needed: Int, snapshot: Snapshot, edit reranker: R
   }
 
   claim before database.read_ranking(_, week) {
-    @is_open(week) and @bounds().verdict(needed) is :undecided
+    @is_open(contest.period, week) and @bounds(contest.period).verdict(contest.needed) is :undecided
   }
 
   claim every contents: Contents {
     if succeeds
         and database.reads_agree(contents)
         and (old reranker).agrees(contents)
-        and @encloses(contents, top) {
-      reranker.agrees(contents)
-        and result == (contents.count_inside(@station, top, @period) >= needed)
+        and @encloses(contents, top, contest.period) {
+      reranker.agrees(contents) and result == contest.is_won_by(contents, @station, top)
     }
   }
 
-  var bounds = @bounds()
+  var bounds = @bounds(contest.period)
   prove every contents: Contents {
-    if @encloses(contents, top) {
-      bounds.least <= contents.count_inside(@station, top, @period) <= bounds.most
+    if @encloses(contents, top, contest.period) {
+      bounds.least <= contents.count_inside(@station, top, contest.period) <= bounds.most
     }
   } by {
-    open_weeks_make_up_the_gap(self, @period.last, contents, top)
+    open_weeks_make_up_the_gap(self, contest.period.weeks(), contents, top)
   }
 
-  if bounds.verdict(needed) is :undecided {
-    open = @open_weeks()
+  if bounds.verdict(contest.needed) is :undecided {
+    open = @open_weeks(contest.period)
     ordered = open.filter(week => reranker.done.has(week))
       + open.filter(week => not reranker.done.has(week))
     prove every contents: Contents {
-      if @encloses(contents, top) {
+      if @encloses(contents, top, contest.period) {
         bounds.least + ordered.count(week => contents.is_inside(@station, top, week))
-            == contents.count_inside(@station, top, @period)
+            == contents.count_inside(@station, top, contest.period)
           and bounds.most == bounds.least + ordered.size
       }
     } by {
-      open_weeks_make_up_the_gap(self, @period.last, contents, top)
+      open_weeks_make_up_the_gap(self, contest.period.weeks(), contents, top)
       order_is_irrelevant(
         open,
         week => reranker.done.has(week),
@@ -131,21 +129,21 @@ pub fn Bracket.qualifies(self, needed: Int, snapshot: Snapshot, edit reranker: R
     }
 
     for at, week in ordered {
-      invariant ordered.all(later => @is_open(later))
+      invariant ordered.all(later => @is_open(contest.period, later))
       invariant reranker.accounts_for_reads(old reranker)
       invariant every contents: Contents {
         if database.reads_agree(contents)
             and (old reranker).agrees(contents)
-            and @encloses(contents, top) {
+            and @encloses(contents, top, contest.period) {
           reranker.agrees(contents)
             and bounds.least
                 + ordered[at..].count(later => contents.is_inside(@station, top, later))
-              == contents.count_inside(@station, top, @period)
+              == contents.count_inside(@station, top, contest.period)
             and bounds.most == bounds.least + ordered.size - at
         }
       }
 
-      if bounds.verdict(needed) is not :undecided { break }
+      if bounds.verdict(contest.needed) is not :undecided { break }
       if reranker.is_inside(snapshot, @station, week) {
         bounds.least += 1
       } else {
@@ -154,31 +152,36 @@ pub fn Bracket.qualifies(self, needed: Int, snapshot: Snapshot, edit reranker: R
     }
   }
 
-  bounds.verdict(needed) is :accepted
+  bounds.verdict(contest.needed) is :accepted
 }
 
-// All of the station's qualifying weeks. It reranks the open ones.
-pub fn Bracket.qualifying_weeks(self, snapshot: Snapshot, edit reranker: Reranker) -> Stretches {
+// The station's qualifying weeks in the period. It reranks the open ones.
+pub fn Bracket.qualifying_weeks(
+  self,
+  period: Stretches,
+  snapshot: Snapshot,
+  edit reranker: Reranker,
+) -> Stretches {
   spec top = old reranker.top
   claim if succeeds { reranker.accounts_for_reads(old reranker) }
   claim before database.read_ranking(_, week) {
     not (old reranker).done.has(week) and database.read_ranking(week: week) never returned _
   }
 
-  claim before database.read_ranking(_, week) { @is_open(week) }
+  claim before database.read_ranking(_, week) { @is_open(period, week) }
   claim every contents: Contents {
     if succeeds
         and database.reads_agree(contents)
         and (old reranker).agrees(contents)
-        and @encloses(contents, top) {
-      reranker.agrees(contents) and contents.has_weeks(@station, top, @period, result)
+        and @encloses(contents, top, period) {
+      reranker.agrees(contents) and contents.has_weeks(@station, top, period, result)
     }
   }
 
   var qualifying = Stretches.new()
-  possible = @outer.weeks_in(@period)
+  possible = @outer.shared_weeks(period)
   prove every week: Week {
-    possible.has(week) == (@period.has(week) and @outer.holds(week))
+    possible.has(week) == (period.holds(week) and @outer.holds(week))
   }
 
   for at, week in possible {
@@ -186,7 +189,7 @@ pub fn Bracket.qualifying_weeks(self, snapshot: Snapshot, edit reranker: Reranke
     invariant every contents: Contents {
       if database.reads_agree(contents)
           and (old reranker).agrees(contents)
-          and @encloses(contents, top) {
+          and @encloses(contents, top, period) {
         reranker.agrees(contents) and every other: Week {
           qualifying.holds(other)
             == (possible[..at].has(other) and contents.is_inside(@station, top, other))
@@ -201,21 +204,19 @@ pub fn Bracket.qualifying_weeks(self, snapshot: Snapshot, edit reranker: Reranke
 }
 
 // Ranking afresh counts the inner weeks, and those of the open weeks that qualify.
-proof fn open_weeks_make_up_the_gap(bracket: Bracket, last: Week, contents: Contents, top: Int) {
-  require bracket.period.first <= last <= bracket.period.last
-  decreases last
+proof fn open_weeks_make_up_the_gap(bracket: Bracket, weeks: [Int], contents: Contents, top: Int) {
+  require every week in weeks { bracket.is_right_about(week, contents, top) }
 
-  spec weeks = range_list(bracket.period.first, last + 1)
   spec open =
     weeks.filter(week => bracket.outer.holds(week)).filter(week => not bracket.inner.holds(week))
   spec sure = weeks.count(week => bracket.inner.holds(week))
-  claim if bracket.encloses(contents, top) {
-    weeks.count(week => contents.is_inside(bracket.station, top, week))
-        == sure + open.count(week => contents.is_inside(bracket.station, top, week))
-      and weeks.count(week => bracket.outer.holds(week)) == sure + open.size
-  }
+  claim weeks.count(week => contents.is_inside(bracket.station, top, week))
+    == sure + open.count(week => contents.is_inside(bracket.station, top, week))
+  claim weeks.count(week => bracket.outer.holds(week)) == sure + open.size
 
-  if last > bracket.period.first { open_weeks_make_up_the_gap(bracket, last - 1, contents, top) }
+  if weeks.size > 0 {
+    open_weeks_make_up_the_gap(bracket, weeks[..weeks.size - 1], contents, top)
+  }
 }
 
 // Trying some weeks ahead of the others changes no count.

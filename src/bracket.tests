@@ -1,5 +1,6 @@
 import system { FakeDisk }
 import ./batch { Batch, Row }
+import ./calendar { Period }
 import ./cutoffs { any_rank }
 import ./settings { Settings }
 import ./store
@@ -35,7 +36,11 @@ fn bracket_of(history: [Standing]) -> Bracket {
     if standing.is_outer { outer.add(week) }
   }
 
-  Bracket { station: 0, period: Period { first: 0, last: history.size - 1 }, inner, outer }
+  Bracket { station: 0, inner, outer }
+}
+
+fn period_of(history: [Standing]) -> Stretches {
+  Stretches.of([Period { first: 0, last: history.size - 1 }])
 }
 
 // Returns the verdict, and the weeks that were newly reranked on the way to it.
@@ -47,7 +52,8 @@ fn settle(
 ) -> (Bool, List<Week>) {
   var reranker = Reranker.new(1)
   for week in reranked { _ = reranker.is_inside(snapshot, 0, week) }
-  qualifies = bracket_of(history).qualifies(needed, snapshot, edit reranker)
+  contest = Contest { period: period_of(history), needed }
+  qualifies = bracket_of(history).wins(contest, snapshot, edit reranker)
   (qualifies, copy reranker.weeks()[reranked.size..])
 }
 
@@ -80,7 +86,7 @@ test "a week is asked about only while it could change the verdict" (history: Hi
 test "listing asks only about the open weeks" {
   history: List<Standing> = [:sure_in, :open_in, :open_out, :sure_out, :sure_in]
   var reranker = Reranker.new(1)
-  weeks = bracket_of(history).qualifying_weeks(store_of(history), edit reranker)
+  weeks = bracket_of(history).qualifying_weeks(period_of(history), store_of(history), edit reranker)
   expect "{weeks}" == "0001-W01..0001-W02 0001-W05"
   expect reranker.weeks() == [1, 2]
 }

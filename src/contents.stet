@@ -2,7 +2,7 @@
 //
 // A proof can't know what's in a file. So a claim about a store is made for every Contents, on the
 // condition that the blocks which were read agree with it (`database.reads_agree`).
-import ./calendar { Period, Week }
+import ./calendar { Week }
 import ./page
 import ./page { Page }
 import ./ranking { Ranking, StationId }
@@ -19,7 +19,7 @@ pub spec fn Contents.is_inside(self, station: Int, cutoff: Int, week: Int) -> Bo
   @ranking(week).is_inside(station, cutoff)
 }
 
-pub spec fn Contents.count_inside(self, station: Int, cutoff: Int, period: Period) -> Int {
+pub spec fn Contents.count_inside(self, station: Int, cutoff: Int, period: Stretches) -> Int {
   period.weeks().count(week => @is_inside(station, cutoff, week))
 }
 
@@ -28,11 +28,11 @@ pub spec fn Contents.has_weeks(
   self,
   station: Int,
   cutoff: Int,
-  period: Period,
+  period: Stretches,
   weeks: Stretches,
 ) -> Bool {
   every week: Week {
-    weeks.holds(week) == (period.has(week) and @is_inside(station, cutoff, week))
+    weeks.holds(week) == (period.holds(week) and @is_inside(station, cutoff, week))
   }
 }
 

@@ -5,6 +5,7 @@ import system
 import ./batch
 import ./calendar
 import ./calendar { Period, WeekName }
+import ./contest { Contest }
 import ./cutoffs { Cutoff, Cutoffs }
 import ./database
 import ./question
@@ -73,10 +74,10 @@ fn run(command: Command) {
 
 fn ask(folder: Path, options: Ask) {
   period = Period { first: options.from.week, last: options.to.week }
-  asked = Question { top: options.top, period, needed: options.at_least.weeks_needed(period) }
+  asked = Question { top: options.top, contest: Contest.new([period], options.at_least) }
   lists_weeks = not options.names_only
   answer = question.answer(store.open(folder), asked, lists_weeks)
-  print(report.winners(answer, lists_weeks, period))
+  print(report.winners(answer, lists_weeks))
   if options.explain { io.print_error(report.explanation(asked, answer)) }
 }
 

@@ -2,6 +2,7 @@
 import ./bracket { Bracket }
 import ./calendar { Period, Week }
 import ./contents { Contents }
+import ./contest { Contest }
 import ./cutoffs
 import ./cutoffs { Cutoff }
 import ./database
@@ -11,8 +12,8 @@ import ./reranker { Reranker }
 import ./store { Snapshot }
 import ./stretches { Stretches }
 
-// Which stations had a rank of `top` or better in at least `needed` of the period's weeks?
-pub data Question { top: Cutoff, period: Period, needed: Int } where needed >= 1
+// Which stations had a rank of `top` or better in enough weeks to win the contest?
+pub data Question { top: Cutoff, contest: Contest }
 
 // `weeks` is none unless the weeks were asked for.
 pub data Winner { station: StationId, name: Text, weeks: Stretches? }
@@ -31,19 +32,19 @@ pub data Answer { winners: List<Winner>, inner: Cutoff?, outer: Cutoff, work: Wo
 
 // Whether the station would win if every week were ranked afresh.
 spec fn Question.admits(self, contents: Contents, station: Int) -> Bool {
-  contents.count_inside(station, @top, @period) >= @needed
+  @contest.is_won_by(contents, station, @top)
 }
 
 spec fn Question.is_bracketed_tightly(self, bracket: Bracket) -> Bool {
-  bracket.period == @period and every contents: Contents {
-    if database.reads_agree(contents) { bracket.is_tight(contents, @top) }
+  every contents: Contents {
+    if database.reads_agree(contents) { bracket.is_tight(contents, @top, @contest.period) }
   }
 }
 
 spec fn Winner.is_right(self, contents: Contents, question: Question, lists_weeks: Bool) -> Bool {
   contents.names.get(@station) == @name and match @weeks {
     some(weeks) =>
-      lists_weeks and contents.has_weeks(@station, question.top, question.period, weeks)
+      lists_weeks and contents.has_weeks(@station, question.top, question.contest.period, weeks)
     none => not lists_weeks
   }
 }
@@ -87,21 +88,26 @@ pub fn answer(snapshot: Snapshot, question: Question, lists_weeks: Bool) -> Answ
   }
 
   // Only a bracket asks for a week's readings, and its claims say when it may.
-  claim never uses database.read_ranking except [Bracket.qualifies, Bracket.qualifying_weeks]
+  claim never uses database.read_ranking except [Bracket.wins, Bracket.qualifying_weeks]
   claim if not lists_weeks { Bracket.qualifying_weeks never called }
 
   // No bracket leaves open a week that a stored cutoff settles.
-  claim before Bracket.qualifies(bracket, _, _, _) { question.is_bracketed_tightly(bracket) }
-  claim before Bracket.qualifying_weeks(bracket, _, _) { question.is_bracketed_tightly(bracket) }
+  claim before Bracket.wins(bracket, contest, _, _) {
+    contest == question.contest and question.is_bracketed_tightly(bracket)
+  }
+
+  claim before Bracket.qualifying_weeks(bracket, period, _, _) {
+    period == question.contest.period and question.is_bracketed_tightly(bracket)
+  }
 
   names = database.read_names(snapshot)
   (inner, outer) = cutoffs.nearest(database.read_settings(snapshot).cutoffs, question.top)
-  brackets = read_brackets(snapshot, names.size, inner, outer, question.period)
+  brackets = read_brackets(snapshot, names.size, inner, outer, question.contest.extent())
   var reranker = Reranker.new(question.top), work = Work {}
   var qualified = List<StationId>()
   prove every contents: Contents {
     if database.reads_agree(contents) {
-      brackets.all(bracket => bracket.encloses(contents, question.top))
+      brackets.all(bracket => bracket.encloses(contents, question.top, question.contest.period))
     }
   }
 
@@ -116,13 +122,13 @@ pub fn answer(snapshot: Snapshot, question: Question, lists_weeks: Bool) -> Answ
       }
     }
 
-    match bracket.bounds().verdict(question.needed) {
+    match bracket.bounds(question.contest.period).verdict(question.contest.needed) {
       :accepted => work.accepted += 1
       :rejected => work.rejected += 1
       :undecided => work.undecided += 1
     }
 
-    if bracket.qualifies(question.needed, snapshot, edit reranker) { qualified.push(station) }
+    if bracket.wins(question.contest, snapshot, edit reranker) { qualified.push(station) }
   }
 
   work.reranked_to_decide = reranker.weeks().size
@@ -139,7 +145,8 @@ pub fn answer(snapshot: Snapshot, question: Question, lists_weeks: Bool) -> Answ
 
     var winner = Winner { station, name: names[station], weeks: none }
     if lists_weeks {
-      winner.weeks = brackets[station].qualifying_weeks(snapshot, edit reranker)
+      winner.weeks =
+        brackets[station].qualifying_weeks(question.contest.period, snapshot, edit reranker)
     }
 
     winners.push(winner)
@@ -150,7 +157,7 @@ pub fn answer(snapshot: Snapshot, question: Question, lists_weeks: Bool) -> Answ
   Answer { winners, inner, outer, work }
 }
 
-// Returns every station's bracket, by its id.
+// Returns every station's bracket, by its id. They're right for the weeks of `period`.
 fn read_brackets(
   snapshot: Snapshot,
   station_count: Size,
@@ -159,9 +166,7 @@ fn read_brackets(
   period: Period,
 ) -> List<Bracket> {
   claim if succeeds {
-    result.size == station_count and every station, bracket in result {
-      bracket.station == station and bracket.period == period
-    }
+    result.size == station_count and every station, bracket in result { bracket.station == station }
   }
 
   claim every contents: Contents {
@@ -181,7 +186,6 @@ fn read_brackets(
 
   var brackets = List.filled_by(station_count, station => Bracket {
     station,
-    period,
     inner: Stretches.new(),
     outer: Stretches.new(),
   })
@@ -190,12 +194,9 @@ fn read_brackets(
   for station, stretches in outers {
     invariant brackets.size == station_count
     invariant every who, bracket in brackets {
-      bracket.station == who
-        and bracket.period == period
-        and bracket.inner.is_empty()
-        and every week: Week {
-          bracket.outer.holds(week) == (page.holds(outers, who, week) and not _rest.has(who))
-        }
+      bracket.station == who and bracket.inner.is_empty() and every week: Week {
+        bracket.outer.holds(week) == (page.holds(outers, who, week) and not _rest.has(who))
+      }
     }
 
     brackets[station].outer = stretches
@@ -208,7 +209,7 @@ fn read_brackets(
     for station, stretches in inners {
       invariant brackets.size == station_count
       invariant every who, bracket in brackets {
-        bracket.station == who and bracket.period == period and every week: Week {
+        bracket.station == who and every week: Week {
           bracket.outer.holds(week) == page.holds(outers, who, week)
             and bracket.inner.holds(week) == (page.holds(inners, who, week) and not _rest.has(who))
         }

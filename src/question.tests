@@ -46,6 +46,10 @@ fn init(order: Order, chosen: [Top]) {
   database.init("db", Settings { order, cutoffs: stored })
 }
 
+fn plain(top: Cutoff, period: Period, needed: Int) -> Question {
+  Question { top, contest: Contest.new([period], :count(needed)) }
+}
+
 // The model ranks every week afresh, straight from the entries. It calls nothing of the program's.
 fn model_amount(entries: [Entry], station: Int, week: Int) -> Amount? {
   (try entries.last_where(entry => entry.station == station and entry.week == week)).amount
@@ -62,15 +66,21 @@ fn model_qualifies(entries: [Entry], order: Order, top: Int, station: Int, week:
   rank <= top
 }
 
-fn model_answer(entries: [Entry], order: Order, question: Question) -> List<(Text, List<Int>)> {
+fn model_answer(
+  entries: [Entry],
+  order: Order,
+  top: Int,
+  period: Period,
+  needed: Int,
+) -> List<(Text, List<Int>)> {
   var found = List<(Text, List<Int>)>()
   for station, name in names {
     var weeks = List<Int>()
-    for week in question.period.first..=question.period.last {
-      if model_qualifies(entries, order, question.top, station, week) { weeks.push(week) }
+    for week in period.first..=period.last {
+      if model_qualifies(entries, order, top, station, week) { weeks.push(week) }
     }
 
-    if weeks.size >= question.needed { found.push((name, weeks)) }
+    if weeks.size >= needed { found.push((name, weeks)) }
   }
 
   found
@@ -105,8 +115,8 @@ test "answers match ranking every week afresh" (
   period = Period { first: min(ends.0, ends.1), last: max(ends.0, ends.1) }
   for top in 1..=7 {
     for needed in 1..=period.size() {
-      question = Question { top, period, needed }
-      expected = model_answer(entries, order, question)
+      question = plain(top, period, needed)
+      expected = model_answer(entries, order, top, period, needed)
       expect answer(snapshot, question, true).winners.map(winner => winner.listed()) == expected
       expect answer(snapshot, question, false).winners.map(winner => winner.name)
         == expected.map(it => it.0)
@@ -135,14 +145,14 @@ fn four_weeks() -> Snapshot {
 const those_weeks = Period { first: 60, last: 63 }
 
 test "a stored cutoff needs no reranking" {
-  found = answer(four_weeks(), Question { top: 3, period: those_weeks, needed: 3 }, true)
+  found = answer(four_weeks(), plain(3, those_weeks, 3), true)
   expect found.work == Work { accepted: 3, rejected: 3 }
 }
 
 test "only the weeks that undecided stations need are reranked, and each just once" {
   // a is accepted early. b is settled by weeks 60 and 61, and those settle c too.
   snapshot = four_weeks()
-  question = Question { top: 2, period: those_weeks, needed: 3 }
+  question = plain(2, those_weeks, 3)
   decided = Work { accepted: 1, rejected: 3, undecided: 2, reranked_to_decide: 2 }
   expect answer(snapshot, question, false).work == decided
 
@@ -169,7 +179,7 @@ fn answer_and_reads(
 }
 
 test "a week that several stations need is read once" {
-  question = Question { top: 2, period: those_weeks, needed: 3 }
+  question = plain(2, those_weeks, 3)
   expect answer_and_reads(four_weeks(), question, true).1 == [60, 61, 63, 62]
 }
 
@@ -177,7 +187,7 @@ test "a week that was reranked for one station is tried first for the next" {
   // a needs week 61. That settles b and c too, though week 60 is open for both of them.
   init(:lowest, [1, 3])
   load(entries_of([none, 0, 1, -1, none, none, 0, 0, 0, -1, none, none]))
-  question = Question { top: 2, period: Period { first: 60, last: 61 }, needed: 1 }
+  question = plain(2, Period { first: 60, last: 61 }, 1)
   expect answer_and_reads(store.open("db"), question, false).1 == [61]
 }
 
@@ -213,7 +223,7 @@ test "a week is read only if the answer still needs it, and the work is reported
   snapshot = store.open("db")
   period = Period { first: first_week, last: last_week }
   for needed in 1..=period.size() {
-    question = Question { top, period, needed }
+    question = plain(top, period, needed)
     (decided, to_decide) = answer_and_reads(snapshot, question, false)
     (listed, reads) = answer_and_reads(snapshot, question, true)
     expect reads.starts_with(to_decide)
@@ -260,4 +270,13 @@ fn model_bounds(
   }
 
   (least, most)
+}
+
+test "a week in a gap of the period never counts, and is never reranked" {
+  // a needs week 63, and b needs 60 and 62. Week 61 would have made b a winner.
+  periods = [Period { first: 60, last: 60 }, Period { first: 62, last: 63 }]
+  question = Question { top: 2, contest: Contest.new(periods, :count(3)) }
+  (found, reads) = answer_and_reads(four_weeks(), question, true)
+  expect found.winners.map(winner => winner.listed()) == [("a", [60, 62, 63])]
+  expect reads == [63, 60, 62]
 }

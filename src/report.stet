@@ -1,7 +1,7 @@
 // What the commands print. The tables are CSV.
 import csv
 import ./calendar
-import ./calendar { Period, Week }
+import ./calendar { Week }
 import ./cutoffs
 import ./database
 import ./question { Answer, Question }
@@ -35,11 +35,11 @@ pub fn stretches(snapshot: Snapshot, name: Text) -> Text {
   out.take_text()
 }
 
-pub fn winners(answer: Answer, lists_weeks: Bool, period: Period) -> Text {
+pub fn winners(answer: Answer, lists_weeks: Bool) -> Text {
   var out = new_table(if lists_weeks { ["station", "count", "weeks"] } else { ["station"] })
   for winner in answer.winners {
     match winner.weeks {
-      some(weeks) => out.write_row([winner.name, "{weeks.count_in(period)}", "{weeks}"])
+      some(weeks) => out.write_row([winner.name, "{weeks.size()}", "{weeks}"])
       none => out.write_row([winner.name])
     }
   }
@@ -52,7 +52,7 @@ pub fn explanation(question: Question, answer: Answer) -> Text {
   work = answer.work
   inner = answer.inner.map(cutoffs.name) else "none"
   """
-    weeks: {question.needed} needed of {question.period.size()}
+    weeks: {question.contest.needed} needed of {question.contest.period.size()}
     cutoffs: {inner} below, {cutoffs.name(answer.outer)} above
     stations: {work.accepted} accepted early, {work.rejected} rejected early, {work.undecided} undecided
     weeks reranked: {work.reranked_to_decide} to decide, {work.reranked_to_list} more to list

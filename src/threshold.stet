@@ -1,31 +1,29 @@
 // How much of a period a station has to qualify in.
-import ./calendar { Period }
 
 pub type Positive = Int where it >= 1
 
 pub data Share { part: Positive, whole: Positive } where part <= whole
 
-pub type Threshold = weeks(Positive) | share(Share)
+pub type Threshold = count(Positive) | share(Share)
 
-// A share is of all the period's weeks, whether or not they have readings.
-pub fn Threshold.weeks_needed(self, period: Period) -> Positive {
-  claim if self is :weeks(count) { result == count }
+pub fn Threshold.needed_of(self, total: Positive) -> Positive {
+  claim if self is :count(count) { result == count }
 
-  // It's the fewest weeks that make up the share.
+  // It's the fewest that make up the share.
   claim if self is :share(share) {
-    (result - 1) * share.whole < period.weeks().size * share.part <= result * share.whole
+    (result - 1) * share.whole < total * share.part <= result * share.whole
   }
 
   match self {
-    :weeks(count) => count
-    :share(share) => Int((i128(period.size()) * share.part + share.whole - 1) / share.whole)
+    :count(count) => count
+    :share(share) => Int((i128(total) * share.part + share.whole - 1) / share.whole)
   }
 }
 
 pub Threshold is Shown {
   fn text(self) -> Text {
     match self {
-      :weeks(count) => "{count}"
+      :count(count) => "{count}"
       :share(share) => "{share.part}/{share.whole}"
     }
   }
@@ -43,7 +41,7 @@ pub Threshold is FromText {
 
     match text.cut('/') {
       (part, some(whole)) => share_of(try part.to_int(), try whole.to_int())
-      (count, none) => :weeks(try Positive.of(try count.to_int()))
+      (count, none) => :count(try Positive.of(try count.to_int()))
     }
   }
 }

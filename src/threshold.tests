@@ -1,6 +1,4 @@
-fn needed(text: Str, weeks: Int) -> Int? {
-  (try Threshold.read(text)).weeks_needed(Period { first: 0, last: weeks - 1 })
-}
+fn needed(text: Str, weeks: Int) -> Int? { (try Threshold.read(text)).needed_of(weeks) }
 
 test "a share is rounded up to whole weeks" {
   expect needed(each("3/4", "75%", "39"), 52) == 39

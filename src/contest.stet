@@ -1,0 +1,30 @@
+// A set of weeks that's judged as one, such as a plain question's period or several seasons.
+import ./calendar { Period }
+import ./contents { Contents }
+import ./stretches { Stretches }
+import ./threshold { Threshold }
+
+// A station wins it by qualifying in at least `needed` of the period's weeks.
+pub data Contest { period: Stretches, needed: Int } where needed >= 1 and not period.is_empty()
+
+// Judges the periods together. They have to be in order. A share is of all their weeks, whether or
+// not those have readings.
+pub fn Contest.new(periods: [Period], at_least: Threshold) -> Contest {
+  claim every week: Int { result.period.holds(week) == periods.any(it => it.has(week)) }
+  claim result.needed == at_least.needed_of(result.period.weeks().size)
+
+  period = Stretches.of(periods)
+  Contest { period, needed: at_least.needed_of(period.size()) }
+}
+
+// Whether the station would win if every week were ranked afresh.
+pub spec fn Contest.is_won_by(self, contents: Contents, station: Int, top: Int) -> Bool {
+  contents.count_inside(station, top, @period) >= @needed
+}
+
+// From its first week to its last, with any gaps.
+pub fn Contest.extent(self) -> Period {
+  claim every week: Int { not @period.holds(week) or result.has(week) }
+
+  Period { first: @period.runs[0].first, last: @period.runs[@period.runs.size - 1].last }
+}
