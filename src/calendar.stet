@@ -6,21 +6,41 @@ import time
 // last is 9999-W52.
 pub type Week = Int where 0 <= it <= 521_722
 
+pub const last_year = 9999
+
+pub type Year = Int where 1 <= it <= last_year
+
+// A week's place in its year. Most years have no week 53.
+pub type WeekNumber = Int where 1 <= it <= 53
+
 // The day number of the Monday that begins week 0.
 const first_monday = -719_162
 
 // Returns none unless `text` is a week that exists, written as YYYY-Www.
 pub fn parse(text: Str) -> Week? {
   (year_digits, some(week_digits)) = text.cut_text("-W") else return none
-  if year_digits.size != 4 or week_digits.size != 2 { return none }
-  year = try Int.of(try year_digits.parse_digits(10))
-  number = try Int.of(try week_digits.parse_digits(10))
-
-  // January 4 is always in week 1.
-  in_first_week = try time.Date.of(year, 1, 4)
-  week = try Week.of((in_first_week.day_number() - first_monday).floor_div(7) + number - 1)
-  if monday(week).iso_week() == (year, number) { week } else { none }
+  year = weeks_of(try parse_year(year_digits))
+  week = year.first + (try parse_week_number(week_digits)) - 1
+  if week <= year.last { week } else { none }
 }
+
+pub fn parse_year(digits: Str) -> Year? {
+  if digits.size == 4 { Year.of(try digits.parse_digits(10)) } else { none }
+}
+
+pub fn parse_week_number(digits: Str) -> WeekNumber? {
+  if digits.size == 2 { WeekNumber.of(try digits.parse_digits(10)) } else { none }
+}
+
+// January 4 is always in a year's first week, and December 28 in its last.
+pub fn weeks_of(year: Year) -> Period {
+  Period {
+    first: week_of(time.Date { year, month: 1, day: 4 }),
+    last: week_of(time.Date { year, month: 12, day: 28 }),
+  }
+}
+
+fn week_of(date: time.Date) -> Week { (date.day_number() - first_monday) / 7 }
 
 pub fn name(week: Week) -> Text {
   (year, number) = monday(week).iso_week()

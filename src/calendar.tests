@@ -15,3 +15,14 @@ test "a week that doesn't exist, or is written another way, is refused" {
 }
 
 test "a week's name reads back" (week: Week) { expect parse(name(week)) == week }
+
+test "each year runs from its W01 to just before the next year's" {
+  var next = 0
+  for year in 1..=last_year {
+    weeks = weeks_of(year)
+    expect weeks.first == next and name(weeks.first) == "{year.zero_pad(4)}-W01"
+    next = weeks.last + 1
+  }
+
+  expect next == all_time.last + 1
+}
