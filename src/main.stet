@@ -11,6 +11,7 @@ import ./database
 import ./question
 import ./question { Question }
 import ./report
+import ./season { Season, Years }
 import ./settings { Order, Settings }
 import ./store
 import ./threshold { Threshold }
@@ -41,19 +42,26 @@ data Load {
 
 data Ask {
   top: Cutoff,          // the worst rank that qualifies
-  from: WeekName,       // the first week of the period, such as 2026-W01
-  to: WeekName,         // the last week of the period
+  from: WeekName?,      // the first week of the period, such as 2026-W01
+  to: WeekName?,        // the last week of the period
+  season: Season?,      // in place of --from and --to, the weeks of each year, such as W23..W35
+  years: Years?,        // the years in which those seasons start, such as 1996..2025
   at_least: Threshold,  // how much of the period: 3/4, 75% or a number of weeks
   names_only: Bool,     // leave out the weeks, which may save reranking
   explain: Bool,        // say on standard error how the answer was found
-} where from.week <= to.week, "--from is after --to"
+}
 
 Options is cli.Cli { command as "COMMAND" }
 Init is cli.Cli { leaders as "--leaders" }
 Load is cli.Cli { missing as "--missing MARKS" }
 
 Ask is cli.Cli {
-  top as "--top RANK", from as "--from WEEK", to as "--to WEEK", at_least as "--at-least SHARE"
+  top as "--top RANK",
+  from as "--from WEEK",
+  to as "--to WEEK",
+  season as "--season WEEKS",
+  years as "--years YEARS",
+  at_least as "--at-least SHARE"
 }
 
 const refused: u8 = 1
@@ -73,13 +81,37 @@ fn run(command: Command) {
 }
 
 fn ask(folder: Path, options: Ask) {
-  period = Period { first: options.from.week, last: options.to.week }
-  asked = Question { top: options.top, contest: Contest.new([period], options.at_least) }
+  asked = Question { top: options.top, contest: Contest.new(options.periods(), options.at_least) }
   lists_weeks = not options.names_only
   answer = question.answer(store.open(folder), asked, lists_weeks)
   print(report.winners(answer, lists_weeks))
   if options.explain { io.print_error(report.explanation(asked, answer)) }
 }
+
+// The plain period, or each year's season.
+fn Ask.periods(self) -> List<Period> {
+  match (@from, @to, @season, @years) {
+    (some(from), some(to), none, none) => {
+      if from.week > to.week { fail usage("--from is after --to") }
+      [Period { first: from.week, last: to.week }]
+    }
+    (none, none, some(season), some(years)) => {
+      if not season.can_start() { fail usage("--season can't start at W53") }
+      if years.first > years.last { fail usage("--years are in reverse order") }
+      if not season.fits(years) { fail usage("the last season would run past 9999-W52") }
+      season.periods(years)
+    }
+    (none, none, none, none) =>
+      fail usage("a period is needed: give --from and --to, or --season and --years")
+    (some(_), none, none, none) => fail usage("--to is needed")
+    (none, some(_), none, none) => fail usage("--from is needed")
+    (none, none, some(_), none) => fail usage("--season needs --years")
+    (none, none, none, some(_)) => fail usage("--years needs --season")
+    else => fail usage("--season and --years can't be mixed with --from or --to")
+  }
+}
+
+fn usage(message: LogLine) -> cli.Error { cli.invalid("neartop", message) }
 
 // Reads standard input if there's no file.
 fn read_batch(file: cli.File?, options: Load) -> batch.Batch {
@@ -97,6 +129,7 @@ fn main() -> u8 {
   options = cli.read<Options>("neartop") catch e { return cli.report(e) }
   run(options.command) catch e {
     return match e {
+      cli.Error(error) => cli.report(error)
       batch.BadInput(bad) => complain(refused, "line {bad.line}: {bad.message}")
       batch.Disagreement(rows) =>
         complain(refused, "the rows for \"{rows.station}\" in {calendar.name(rows.week)} disagree")

@@ -165,6 +165,106 @@ test "a question that makes no sense is refused" with scenarios {
   })
 }
 
+// Three winters of four stations. The second has a W53, and two readings are missing.
+const winters: List<(Text, List<Int?>)> = [
+  ("2019-W02", [9, 8, 7, 0]),
+  ("2019-W50", [9, 8, 7, 0]),
+  ("2019-W51", [0, 1, 5, 9]),
+  ("2019-W52", [0, 2, 2, 9]),
+  ("2020-W01", [1, 6, 3, 9]),
+  ("2020-W02", [none, 1, 4, 2]),
+  ("2020-W03", [9, 0, 7, 1]),
+  ("2020-W51", [0, 3, 1, 9]),
+  ("2020-W52", [2, 5, 0, 9]),
+  ("2020-W53", [7, 1, 0, 9]),
+  ("2021-W01", [0, 0, 0, 9]),
+  ("2021-W02", [8, 1, 6, 2]),
+  ("2021-W51", [0, 4, 1, 9]),
+  ("2021-W52", [1, none, 5, 2]),
+  ("2022-W01", [0, 1, 3, 9]),
+  ("2022-W02", [2, 7, 1, 9]),
+]
+
+fn with_winters(scene: fn()) {
+  var input = copy header
+  for (week, amounts) in winters {
+    for at, station in ["Ayr", "Bude", "Cork", "Dale"] {
+      if amounts[at] is some(amount) { input.add("{station},{week},{amount}\n") }
+    }
+  }
+
+  scenarios.run(main, autostart: false, () => {
+    expect_output("init db --cutoffs 1,3", "")
+    expect_output("load db", "", input: input)
+    scene()
+  })
+}
+
+const in_winter = "--season W51..W02 --years 2019..2021"
+
+test "the seasons together make up one period" with scenarios {
+  with_winters(() => {
+    command = "ask db --top 2 {in_winter} --at-least 3/5"
+    found = run_command("{command} --explain")
+    expect found.exit_code == 0 and found.stderr.starts_with("weeks: 8 needed of 13\n")
+    expect found.stdout == """
+      station,count,weeks
+      Ayr,10,2019-W51..2020-W01 2020-W51..2020-W52 2021-W01 2021-W51..2022-W02
+      Cork,8,2019-W52..2020-W01 2020-W51..2021-W01 2021-W51 2022-W02
+
+      """
+
+    expect_output("{command} --names-only", "station\nAyr\nCork\n")
+  })
+}
+
+test "W53 ends a season in any year, and a run goes on across seasons that touch" with scenarios {
+  with_winters(() => {
+    expect_output(
+      "ask db --top 1 --season W52..W53 --years 2019..2021 --at-least 1/2",
+      "station,count,weeks\nAyr,2,2019-W52 2021-W52\nCork,2,2020-W52..2020-W53\n",
+    )
+
+    stdout = """
+      station,count,weeks
+      Ayr,5,2020-W01 2020-W51 2021-W01 2021-W51..2021-W52
+      Bude,4,2020-W02..2020-W03 2021-W01..2021-W02
+      Cork,3,2020-W52..2021-W01
+
+      """
+
+    expect_output("ask db --top 1 --season W01..W53 --years 2020..2021 --at-least 3", stdout)
+  })
+}
+
+test "a period that makes no sense is refused, before the store is looked for" with scenarios {
+  (options, message) = each(
+    ("", "a period is needed"),
+    ("--from 2020-W01", "--to is needed"),
+    ("--to 2020-W01", "--from is needed"),
+    ("--season W23", "--season needs --years"),
+    ("--years 2020", "--years needs --season"),
+    ("{in_winter} --from 2020-W01", "can't be mixed"),
+    ("{in_winter} --to 2020-W01", "can't be mixed"),
+    ("{in_january} --season W23", "can't be mixed"),
+    ("{in_january} --years 2020", "can't be mixed"),
+    ("{in_january} {in_winter}", "can't be mixed"),
+    ("--season W00..W02 --years 2020", "from W01 to W53"),
+    ("--season W23..W54 --years 2020", "from W01 to W53"),
+    ("--season W53..W02 --years 2020", "can't start at W53"),
+    ("--season W53 --years 2020", "can't start at W53"),
+    ("--season W23 --years 0000..2020", "from 0001 to 9999"),
+    ("--season W23 --years 2021..2020", "reverse order"),
+    ("--season W52..W01 --years 9998..9999", "past 9999-W52"),
+  )
+
+  scenarios.run(main, autostart: false, () => {
+    refusal = run_command("ask db --top 2 {options} --at-least 1")
+    expect refusal.exit_code == 2 and refusal.stdout.is_empty()
+    expect refusal.stderr.contains(message)
+  })
+}
+
 test "a reader that goes away ends the program with 141" with scenarios {
   with_january(() => {
     process = start_command("rank db 2026-W01")
