@@ -30,6 +30,11 @@ pub fn Bounds.verdict(self, needed: Int) -> Verdict {
   if @least >= needed { :accepted } else if @most < needed { :rejected } else { :undecided }
 }
 
+// Settles one of the things that the bounds left open.
+pub fn Bounds.narrow(edit self, counts: Bool) {
+  if counts { @least += 1 } else { @most -= 1 }
+}
+
 // Whether the bracket is right about the weeks in which the station is inside the cutoff `top`.
 pub spec fn Bracket.encloses(self, contents: Contents, top: Int, period: Stretches) -> Bool {
   every week in period.weeks() { @is_right_about(week, contents, top) }
@@ -78,8 +83,46 @@ fn Bracket.open_weeks(self, period: Stretches) -> List<Week> {
   open
 }
 
-// Whether the station wins the contest. It reranks open weeks only until the bounds
-// settle that, and starts with those that were reranked already, which cost nothing.
+// The stored bounds, narrowed by the weeks that were reranked already, which cost nothing. It stops
+// once they settle the contest.
+pub fn Bracket.known_bounds(self, contest: Contest, reranker: Reranker) -> Bounds {
+  spec stored = @bounds(contest.period)
+  spec unknown = @open_weeks(contest.period).filter(week => not reranker.done.has(week))
+  claim stored.least <= result.least and result.most <= stored.most
+  claim every contents: Contents {
+    if reranker.agrees(contents) and @encloses(contents, reranker.top, contest.period) {
+      result.least <= contents.count_inside(@station, reranker.top, contest.period) <= result.most
+        and if result.verdict(contest.needed) is :undecided {
+          result.most == result.least + unknown.size
+            and result.least
+                + unknown.count(week => contents.is_inside(@station, reranker.top, week))
+              == contents.count_inside(@station, reranker.top, contest.period)
+        }
+    }
+  }
+
+  var bounds = @bounds(contest.period)
+  prove every contents: Contents {
+    if @encloses(contents, reranker.top, contest.period) {
+      bounds.most == bounds.least + @open_weeks(contest.period).size
+        and bounds.least + @open_weeks(contest.period)
+            .count(week => contents.is_inside(@station, reranker.top, week))
+          == contents.count_inside(@station, reranker.top, contest.period)
+    }
+  } by {
+    open_weeks_make_up_the_gap(self, contest.period.weeks(), contents, reranker.top)
+  }
+
+  if bounds.verdict(contest.needed) is not :undecided { return bounds }
+  for week in @open_weeks(contest.period) {
+    if bounds.verdict(contest.needed) is not :undecided { break }
+    if reranker.recall(@station, week) is some(is_inside) { bounds.narrow(is_inside) }
+  }
+
+  bounds
+}
+
+// Whether the station wins the contest. It reranks open weeks only until the bounds settle that.
 pub fn Bracket.wins(self, contest: Contest, snapshot: Snapshot, edit reranker: Reranker) -> Bool {
   spec top = old reranker.top
   claim if succeeds { reranker.accounts_for_reads(old reranker) }
@@ -100,36 +143,11 @@ pub fn Bracket.wins(self, contest: Contest, snapshot: Snapshot, edit reranker: R
     }
   }
 
-  var bounds = @bounds(contest.period)
-  prove every contents: Contents {
-    if @encloses(contents, top, contest.period) {
-      bounds.least <= contents.count_inside(@station, top, contest.period) <= bounds.most
-    }
-  } by {
-    open_weeks_make_up_the_gap(self, contest.period.weeks(), contents, top)
-  }
-
+  var bounds = @known_bounds(contest, reranker)
   if bounds.verdict(contest.needed) is :undecided {
-    open = @open_weeks(contest.period)
-    ordered = open.filter(week => reranker.done.has(week))
-      + open.filter(week => not reranker.done.has(week))
-    prove every contents: Contents {
-      if @encloses(contents, top, contest.period) {
-        bounds.least + ordered.count(week => contents.is_inside(@station, top, week))
-            == contents.count_inside(@station, top, contest.period)
-          and bounds.most == bounds.least + ordered.size
-      }
-    } by {
-      open_weeks_make_up_the_gap(self, contest.period.weeks(), contents, top)
-      order_is_irrelevant(
-        open,
-        week => reranker.done.has(week),
-        week => contents.is_inside(@station, top, week),
-      )
-    }
-
-    for at, week in ordered {
-      invariant ordered.all(later => @is_open(contest.period, later))
+    unknown = @open_weeks(contest.period).filter(week => not reranker.done.has(week))
+    for at, week in unknown {
+      invariant unknown.all(later => @is_open(contest.period, later))
       invariant reranker.accounts_for_reads(old reranker)
       invariant every contents: Contents {
         if database.reads_agree(contents)
@@ -137,18 +155,14 @@ pub fn Bracket.wins(self, contest: Contest, snapshot: Snapshot, edit reranker: R
             and @encloses(contents, top, contest.period) {
           reranker.agrees(contents)
             and bounds.least
-                + ordered[at..].count(later => contents.is_inside(@station, top, later))
+                + unknown[at..].count(later => contents.is_inside(@station, top, later))
               == contents.count_inside(@station, top, contest.period)
-            and bounds.most == bounds.least + ordered.size - at
+            and bounds.most == bounds.least + unknown.size - at
         }
       }
 
       if bounds.verdict(contest.needed) is not :undecided { break }
-      if reranker.is_inside(snapshot, @station, week) {
-        bounds.least += 1
-      } else {
-        bounds.most -= 1
-      }
+      bounds.narrow(reranker.is_inside(snapshot, @station, week))
     }
   }
 
@@ -217,14 +231,4 @@ proof fn open_weeks_make_up_the_gap(bracket: Bracket, weeks: [Int], contents: Co
   if weeks.size > 0 {
     open_weeks_make_up_the_gap(bracket, weeks[..weeks.size - 1], contents, top)
   }
-}
-
-// Trying some weeks ahead of the others changes no count.
-proof fn order_is_irrelevant(
-  weeks: [Week],
-  goes_first: fn(Week) -> Bool,
-  is_inside: fn(Week) -> Bool,
-) {
-  spec ordered = weeks.filter(goes_first) + weeks.filter(week => not goes_first(week))
-  claim ordered.size == weeks.size and ordered.count(is_inside) == weeks.count(is_inside)
 }

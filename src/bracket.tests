@@ -70,6 +70,15 @@ test "weeks that were reranked already are tried first" {
   expect settle(history, store_of(history), 1, [2]) == (true, [])
 }
 
+test "the weeks that were reranked already narrow the bounds, and no other is read" {
+  history: List<Standing> = [:open_in, :open_out, :open_in, :sure_in, :open_out]
+  snapshot = store_of(history)
+  var reranker = Reranker.new(1)
+  for week in [2, 1] { _ = reranker.is_inside(snapshot, 0, week) }
+  contest = Contest { period: period_of(history), needed: 3 }
+  expect bracket_of(history).known_bounds(contest, reranker) == Bounds { least: 2, most: 4 }
+}
+
 test "a week is asked about only while it could change the verdict" (history: History, pick: u8) {
   needed = 1 + Int(pick) % history.size
   (qualifies, asked) = settle(history, store_of(history), needed)

@@ -37,6 +37,18 @@ pub spec fn Reranker.accounts_for_reads(self, earlier: Reranker) -> Bool {
     and (every database.read_ranking(_, week) returned _ { @done.has(week) })
 }
 
+// Whether the station is inside the cutoff, or none if the week hasn't been reranked.
+pub fn Reranker.recall(self, station: StationId, week: Week) -> Bool? {
+  claim (result is none) == not @done.has(week)
+  claim every contents: Contents {
+    if @agrees(contents) and result is some(found) {
+      found == contents.is_inside(station, @top, week)
+    }
+  }
+
+  (try @leaders.get(week)).has(station)
+}
+
 pub fn Reranker.is_inside(edit self, snapshot: Snapshot, station: StationId, week: Week) -> Bool {
   claim if succeeds { @accounts_for_reads(old self) }
   claim every contents: Contents {
