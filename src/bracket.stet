@@ -1,4 +1,4 @@
-// Settles one station's part in a question from the stretches at the two nearest stored cutoffs.
+// Settles one station's part in a contest from the stretches at the two nearest stored cutoffs.
 // A week that those leave open is reranked.
 import ./calendar { Week }
 import ./contents { Contents }
@@ -13,7 +13,7 @@ import ./stretches { Stretches }
 // qualify. `outer` has those inside one that's at least the question's, so no others do.
 pub data Bracket { station: StationId, inner: Stretches, outer: Stretches }
 
-// The least and the most that a station's count of qualifying weeks can be.
+// The least and the most that a station's count of qualifying weeks, or of contests won, can be.
 pub data Bounds { least: Int, most: Int }
 
 pub type Verdict = accepted | rejected | undecided
@@ -62,6 +62,10 @@ pub fn Bracket.bounds(self, period: Stretches) -> Bounds {
   claim result.most == period.weeks().count(week => @outer.holds(week))
 
   Bounds { least: @inner.count_shared(period), most: @outer.count_shared(period) }
+}
+
+pub fn Bracket.stored_verdict(self, contest: Contest) -> Verdict {
+  @bounds(contest.period).verdict(contest.needed)
 }
 
 // Whether only a rerank can tell if the week qualifies.
@@ -131,7 +135,7 @@ pub fn Bracket.wins(self, contest: Contest, snapshot: Snapshot, edit reranker: R
   }
 
   claim before database.read_ranking(_, week) {
-    @is_open(contest.period, week) and @bounds(contest.period).verdict(contest.needed) is :undecided
+    @is_open(contest.period, week) and @stored_verdict(contest) is :undecided
   }
 
   claim every contents: Contents {

@@ -22,9 +22,19 @@ pub spec fn Contest.is_won_by(self, contents: Contents, station: Int, top: Int) 
   contents.count_inside(station, top, @period) >= @needed
 }
 
-// From its first week to its last, with any gaps.
-pub fn Contest.extent(self) -> Period {
-  claim every week: Int { not @period.holds(week) or result.has(week) }
+// From the first week of any of the contests to the last, with any gaps.
+pub fn extent(contests: [Contest]) -> Period {
+  require not contests.is_empty()
+  claim every contest in contests {
+    every week: Int { not contest.period.holds(week) or result.has(week) }
+  }
 
-  Period { first: @period.runs[0].first, last: @period.runs[@period.runs.size - 1].last }
+  var extent = contests[0].period.runs[0]
+  for contest in contests {
+    for run in contest.period.runs {
+      extent = Period { first: min(extent.first, run.first), last: max(extent.last, run.last) }
+    }
+  }
+
+  extent
 }

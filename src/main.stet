@@ -5,7 +5,6 @@ import system
 import ./batch
 import ./calendar
 import ./calendar { Period, WeekName }
-import ./contest { Contest }
 import ./cutoffs { Cutoff, Cutoffs }
 import ./database
 import ./question
@@ -81,7 +80,7 @@ fn run(command: Command) {
 }
 
 fn ask(folder: Path, options: Ask) {
-  asked = Question { top: options.top, contest: Contest.new(options.periods(), options.at_least) }
+  asked = Question.together(options.top, options.periods(), options.at_least)
   lists_weeks = not options.names_only
   answer = question.answer(store.open(folder), asked, lists_weeks)
   print(report.winners(answer, lists_weeks))

@@ -2,6 +2,7 @@
 import ./bracket { Bracket }
 import ./calendar { Period, Week }
 import ./contents { Contents }
+import ./contest
 import ./contest { Contest }
 import ./cutoffs
 import ./cutoffs { Cutoff }
@@ -11,12 +12,44 @@ import ./ranking { StationId }
 import ./reranker { Reranker }
 import ./store { Snapshot }
 import ./stretches { Stretches }
+import ./tally
+import ./tally { Win }
+import ./threshold { Threshold }
 
-// Which stations had a rank of `top` or better in enough weeks to win the contest?
-pub data Question { top: Cutoff, contest: Contest }
+// Which stations had a rank of `top` or better in enough weeks to win `needed` of the contests?
+pub data Question { top: Cutoff, contests: List<Contest>, needed: Int }
+  where needed >= 1 and not contests.is_empty()
 
-// `weeks` is none unless the weeks were asked for.
-pub data Winner { station: StationId, name: Text, weeks: Stretches? }
+// The periods make up one contest. A plain question has just one of them.
+pub fn Question.together(top: Cutoff, periods: [Period], at_least: Threshold) -> Question {
+  claim result.top == top and result.needed == 1
+  claim result.contests == [Contest.new(periods, at_least)]
+
+  Question { top, contests: [Contest.new(periods, at_least)], needed: 1 }
+}
+
+// Each season is a contest, and a station has to win `in_years` of them.
+pub fn Question.year_by_year(
+  top: Cutoff,
+  seasons: [Period],
+  at_least: Threshold,
+  in_years: Threshold,
+) -> Question {
+  // Winning a season is just what a plain question over its weeks asks for.
+  claim result.top == top and result.contests.size == seasons.size
+  claim every at, season in seasons {
+    [result.contests[at]] == Question.together(top, [season], at_least).contests
+  }
+
+  // The share is of all the seasons, whether or not they have readings.
+  claim result.needed == in_years.needed_of(seasons.size)
+
+  contests = seasons.map(season => Contest.new([season], at_least))
+  Question { top, contests, needed: in_years.needed_of(seasons.size) }
+}
+
+// `wins` is none unless the weeks were asked for.
+pub data Winner { station: StationId, name: Text, wins: List<Win>? }
 
 // How an answer was found. The first three count stations by the verdict of their stored bounds.
 pub data Work {
@@ -30,21 +63,23 @@ pub data Work {
 // The winners are in order of name. `inner` and `outer` are the stored cutoffs that were used.
 pub data Answer { winners: List<Winner>, inner: Cutoff?, outer: Cutoff, work: Work }
 
-// Whether the station would win if every week were ranked afresh.
+// Whether the station would qualify if every week were ranked afresh.
 spec fn Question.admits(self, contents: Contents, station: Int) -> Bool {
-  @contest.is_won_by(contents, station, @top)
+  tally.count_won(@contests, contents, station, @top) >= @needed
 }
 
 spec fn Question.is_bracketed_tightly(self, bracket: Bracket) -> Bool {
   every contents: Contents {
-    if database.reads_agree(contents) { bracket.is_tight(contents, @top, @contest.period) }
+    if database.reads_agree(contents) {
+      every contest in @contests { bracket.is_tight(contents, @top, contest.period) }
+    }
   }
 }
 
 spec fn Winner.is_right(self, contents: Contents, question: Question, lists_weeks: Bool) -> Bool {
-  contents.names.get(@station) == @name and match @weeks {
-    some(weeks) =>
-      lists_weeks and contents.has_weeks(@station, question.top, question.contest.period, weeks)
+  contents.names.get(@station) == @name and match @wins {
+    some(wins) =>
+      lists_weeks and tally.are_won(wins, question.contests, contents, @station, question.top)
     none => not lists_weeks
   }
 }
@@ -67,7 +102,7 @@ pub fn answer(snapshot: Snapshot, question: Question, lists_weeks: Bool) -> Answ
     if succeeds and database.reads_agree(contents) {
       every winner in result.winners {
         every week: Week {
-          not (winner.weeks is some(weeks) and weeks.holds(week))
+          not (winner.wins is some(wins) and wins.any(win => win.weeks.holds(week)))
             or contents.ranking(week).score_of(winner.station) is not none
         }
       }
@@ -87,27 +122,29 @@ pub fn answer(snapshot: Snapshot, question: Question, lists_weeks: Bool) -> Answ
       == result.work.reranked_to_decide + result.work.reranked_to_list
   }
 
-  // Only a bracket asks for a week's readings, and its claims say when it may.
-  claim never uses database.read_ranking except [Bracket.wins, Bracket.qualifying_weeks]
-  claim if not lists_weeks { Bracket.qualifying_weeks never called }
+  // Only a tally asks for a week's readings, and its claims say when it may.
+  claim never uses database.read_ranking except [tally.wins_enough, tally.list_wins]
+  claim if not lists_weeks { tally.list_wins never called }
 
   // No bracket leaves open a week that a stored cutoff settles.
-  claim before Bracket.wins(bracket, contest, _, _) {
-    contest == question.contest and question.is_bracketed_tightly(bracket)
+  claim before tally.wins_enough(bracket, contests, needed, _, _) {
+    contests == question.contests
+      and needed == question.needed
+      and question.is_bracketed_tightly(bracket)
   }
 
-  claim before Bracket.qualifying_weeks(bracket, period, _, _) {
-    period == question.contest.period and question.is_bracketed_tightly(bracket)
+  claim before tally.list_wins(bracket, contests, _, _) {
+    contests == question.contests and question.is_bracketed_tightly(bracket)
   }
 
   names = database.read_names(snapshot)
   (inner, outer) = cutoffs.nearest(database.read_settings(snapshot).cutoffs, question.top)
-  brackets = read_brackets(snapshot, names.size, inner, outer, question.contest.extent())
+  brackets = read_brackets(snapshot, names.size, inner, outer, contest.extent(question.contests))
   var reranker = Reranker.new(question.top), work = Work {}
   var qualified = List<StationId>()
   prove every contents: Contents {
     if database.reads_agree(contents) {
-      brackets.all(bracket => bracket.encloses(contents, question.top, question.contest.period))
+      brackets.all(bracket => tally.encloses(bracket, question.contests, contents, question.top))
     }
   }
 
@@ -122,13 +159,15 @@ pub fn answer(snapshot: Snapshot, question: Question, lists_weeks: Bool) -> Answ
       }
     }
 
-    match bracket.bounds(question.contest.period).verdict(question.contest.needed) {
+    match tally.stored_bounds(bracket, question.contests).verdict(question.needed) {
       :accepted => work.accepted += 1
       :rejected => work.rejected += 1
       :undecided => work.undecided += 1
     }
 
-    if bracket.wins(question.contest, snapshot, edit reranker) { qualified.push(station) }
+    if tally.wins_enough(bracket, question.contests, question.needed, snapshot, edit reranker) {
+      qualified.push(station)
+    }
   }
 
   work.reranked_to_decide = reranker.weeks().size
@@ -143,10 +182,9 @@ pub fn answer(snapshot: Snapshot, question: Question, lists_weeks: Bool) -> Answ
       }
     }
 
-    var winner = Winner { station, name: names[station], weeks: none }
+    var winner = Winner { station, name: names[station], wins: none }
     if lists_weeks {
-      winner.weeks =
-        brackets[station].qualifying_weeks(question.contest.period, snapshot, edit reranker)
+      winner.wins = tally.list_wins(brackets[station], question.contests, snapshot, edit reranker)
     }
 
     winners.push(winner)

@@ -47,7 +47,7 @@ fn init(order: Order, chosen: [Top]) {
 }
 
 fn plain(top: Cutoff, period: Period, needed: Int) -> Question {
-  Question { top, contest: Contest.new([period], :count(needed)) }
+  Question.together(top, [period], :count(needed))
 }
 
 // The model ranks every week afresh, straight from the entries. It calls nothing of the program's.
@@ -86,12 +86,20 @@ fn model_answer(
   found
 }
 
-fn Winner.listed(self) -> (Text, List<Int>) {
-  var weeks = List<Int>()
-  for run in (@weeks else panic("the weeks were asked for")).runs {
-    for week in run.first..=run.last { weeks.push(week) }
-  }
+// Each contest that it won, with its weeks there.
+fn Winner.won(self) -> List<(Int, List<Int>)> {
+  (@wins else panic("the weeks were asked for")).map(win => {
+    var weeks = List<Int>()
+    for run in win.weeks.runs {
+      for week in run.first..=run.last { weeks.push(week) }
+    }
 
+    (Int(win.contest), weeks)
+  })
+}
+
+fn Winner.listed(self) -> (Text, List<Int>) {
+  [(0, weeks)] = @won() else panic("a question with one contest has one win")
   (@name, weeks)
 }
 
@@ -275,8 +283,30 @@ fn model_bounds(
 test "a week in a gap of the period never counts, and is never reranked" {
   // a needs week 63, and b needs 60 and 62. Week 61 would have made b a winner.
   periods = [Period { first: 60, last: 60 }, Period { first: 62, last: 63 }]
-  question = Question { top: 2, contest: Contest.new(periods, :count(3)) }
+  question = Question.together(2, periods, :count(3))
   (found, reads) = answer_and_reads(four_weeks(), question, true)
   expect found.winners.map(winner => winner.listed()) == [("a", [60, 62, 63])]
   expect reads == [63, 60, 62]
+}
+
+fn single_weeks(weeks: [Week]) -> List<Period> {
+  weeks.map(week => Period { first: week, last: week })
+}
+
+test "deciding stops once enough seasons are won, and listing finds the others" {
+  // a is accepted early. b has week 63, so 60 decides it. c has lost once 61 and 63 are known.
+  snapshot = four_weeks()
+  question = Question.year_by_year(2, single_weeks([60, 61, 62, 63]), :count(1), :count(2))
+  (found, reads) = answer_and_reads(snapshot, question, true)
+  expect found.winners.map(winner => (winner.name, winner.won().map(win => win.0)))
+    == [("a", [0, 1, 2, 3]), ("b", [0, 1, 3])]
+  expect reads == [60, 61, 62, 63]
+}
+
+test "a season that was reranked for one station is counted first for the next" {
+  // a needs week 61. That wins a season for b and c too, though week 60 is open for both of them.
+  init(:lowest, [1, 3])
+  load(entries_of([none, 0, 1, -1, none, none, 0, 0, 0, -1, none, none]))
+  question = Question.year_by_year(2, single_weeks([60, 61]), :count(1), :count(1))
+  expect answer_and_reads(store.open("db"), question, false).1 == [61]
 }

@@ -38,8 +38,10 @@ pub fn stretches(snapshot: Snapshot, name: Text) -> Text {
 pub fn winners(answer: Answer, lists_weeks: Bool) -> Text {
   var out = new_table(if lists_weeks { ["station", "count", "weeks"] } else { ["station"] })
   for winner in answer.winners {
-    match winner.weeks {
-      some(weeks) => out.write_row([winner.name, "{weeks.size()}", "{weeks}"])
+    match winner.wins {
+      some(wins) => for win in wins {
+        out.write_row([winner.name, "{win.weeks.size()}", "{win.weeks}"])
+      }
       none => out.write_row([winner.name])
     }
   }
@@ -52,7 +54,7 @@ pub fn explanation(question: Question, answer: Answer) -> Text {
   work = answer.work
   inner = answer.inner.map(cutoffs.name) else "none"
   """
-    weeks: {question.contest.needed} needed of {question.contest.period.size()}
+    weeks: {question.contests[0].needed} needed of {question.contests[0].period.size()}
     cutoffs: {inner} below, {cutoffs.name(answer.outer)} above
     stations: {work.accepted} accepted early, {work.rejected} rejected early, {work.undecided} undecided
     weeks reranked: {work.reranked_to_decide} to decide, {work.reranked_to_list} more to list

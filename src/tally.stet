@@ -1,0 +1,99 @@
+// Settles one station's part in several contests, each of which is judged alone.
+import ./bracket { Bounds, Bracket }
+import ./contents { Contents }
+import ./contest { Contest }
+import ./database
+import ./reranker { Reranker }
+import ./store { Snapshot }
+import ./stretches { Stretches }
+
+// A contest that a station won, by its position, and the station's qualifying weeks in it.
+pub data Win { contest: Size, weeks: Stretches }
+
+// How many of the contests the station would win if every week were ranked afresh.
+pub spec fn count_won(contests: [Contest], contents: Contents, station: Int, top: Int) -> Int {
+  contests.count(contest => contest.is_won_by(contents, station, top))
+}
+
+// Whether `wins` are just the contests that the station would win, in order and with its weeks.
+pub spec fn are_won(
+  wins: [Win],
+  contests: [Contest],
+  contents: Contents,
+  station: Int,
+  top: Int,
+) -> Bool {
+  wins.size == count_won(contests, contents, station, top)
+    and (every at in 1..wins.size { wins[at - 1].contest < wins[at].contest })
+    and (every at, contest in contests {
+      wins.any(win => win.contest == at) == contest.is_won_by(contents, station, top)
+    })
+    and every win in wins {
+      win.contest < contests.size
+        and contents.has_weeks(station, top, contests[win.contest].period, win.weeks)
+    }
+}
+
+// Whether the bracket is right about the weeks of every contest.
+pub spec fn encloses(bracket: Bracket, contests: [Contest], contents: Contents, top: Int) -> Bool {
+  every contest in contests { bracket.encloses(contents, top, contest.period) }
+}
+
+// The least and the most contests that the station can win, by its stored stretches alone.
+pub fn stored_bounds(bracket: Bracket, contests: [Contest]) -> Bounds {
+  claim result.least == contests.count(it => bracket.stored_verdict(it) is :accepted)
+  claim result.most == contests.count(it => bracket.stored_verdict(it) is not :rejected)
+
+  var bounds = Bounds { least: 0, most: contests.size }
+  for contest in contests {
+    verdict = bracket.stored_verdict(contest)
+    if verdict is not :undecided { bounds.narrow(verdict is :accepted) }
+  }
+
+  bounds
+}
+
+// Whether the station wins at least `needed` of the contests. It reranks only until that's settled,
+// and not before it has counted every contest that the weeks reranked so far settle.
+pub fn wins_enough(
+  bracket: Bracket,
+  contests: [Contest],
+  needed: Int,
+  snapshot: Snapshot,
+  edit reranker: Reranker,
+) -> Bool {
+  var bounds = Bounds { least: 0, most: contests.size }, open = List<Size>()
+  for at, contest in contests {
+    if bounds.verdict(needed) is not :undecided { break }
+    match bracket.known_bounds(contest, reranker).verdict(contest.needed) {
+      :accepted => bounds.narrow(true)
+      :rejected => bounds.narrow(false)
+      :undecided => open.push(at)
+    }
+  }
+
+  for at in open {
+    if bounds.verdict(needed) is not :undecided { break }
+    bounds.narrow(bracket.wins(contests[at], snapshot, edit reranker))
+  }
+
+  bounds.verdict(needed) is :accepted
+}
+
+// The contests that the station wins. One that it loses is reranked only until it's lost.
+pub fn list_wins(
+  bracket: Bracket,
+  contests: [Contest],
+  snapshot: Snapshot,
+  edit reranker: Reranker,
+) -> List<Win> {
+  var wins = List<Win>()
+  for at, contest in contests {
+    if bracket.wins(contest, snapshot, edit reranker) {
+      weeks = bracket.qualifying_weeks(contest.period, snapshot, edit reranker)
+      wins.push(Win { contest: at, weeks })
+    }
+  }
+
+  wins
+}
