@@ -3,6 +3,7 @@ import ./batch { Batch, Row }
 import ./cutoffs { Cutoffs }
 import ./settings { Order, Settings }
 import ./store
+import ./threshold { Share }
 import ./values { Value }
 
 with Fs, Disk, FileInfo, FileControl = FakeDisk.new()
@@ -238,7 +239,7 @@ test "a week is read only if the answer still needs it, and the work is reported
 
     var work = Work { reranked_to_decide: to_decide.size }
     for station in 0..names.size {
-      (least, most) = model_bounds(entries, stored, top, [], station)
+      (least, most) = model_bounds(entries, stored, top, [], station, period)
       if least >= needed {
         work.accepted += 1
       } else if most < needed {
@@ -254,7 +255,7 @@ test "a week is read only if the answer still needs it, and the work is reported
     // A week that was read isn't open any more, so this also rules out a second read.
     for at, week in reads {
       expect any station in 0..names.size {
-        (least, most) = model_bounds(entries, stored, top, reads[..at], station)
+        (least, most) = model_bounds(entries, stored, top, reads[..at], station, period)
         is_wanted = if at < to_decide.size { least < needed <= most } else { needed <= least }
         is_wanted and model_knowledge(entries, stored, top, reads[..at], station, week) is none
       }
@@ -269,9 +270,10 @@ fn model_bounds(
   top: Int,
   reranked: [Week],
   station: Int,
+  period: Period,
 ) -> (Int, Int) {
   var least = 0, most = 0
-  for week in first_week..=last_week {
+  for week in period.first..=period.last {
     known = model_knowledge(entries, stored, top, reranked, station, week)
     if known == true { least += 1 }
     if known != false { most += 1 }
@@ -309,4 +311,124 @@ test "a season that was reranked for one station is counted first for the next" 
   load(entries_of([none, 0, 1, -1, none, none, 0, 0, 0, -1, none, none]))
   question = Question.year_by_year(2, single_weeks([60, 61]), :count(1), :count(1))
   expect answer_and_reads(store.open("db"), question, false).1 == [61]
+}
+
+// What each of the weeks after the first is to the seasons. They may touch, and differ in size.
+type Role = outside | starts | continues
+
+fn seasons_of(roles: [Role]) -> List<Period> {
+  var seasons: List<Period> = [Period { first: first_week, last: first_week }]
+  for at, role in roles {
+    week = first_week + 1 + at
+    edit latest = seasons[seasons.size - 1]
+    if role is :continues and latest.last + 1 == week {
+      latest.last = week
+    } else if role is not :outside {
+      seasons.push(Period { first: week, last: week })
+    }
+  }
+
+  seasons
+}
+
+type Quarters = Int where 1 <= it <= 4
+
+test "a station wins a season exactly when a plain question would list it" (
+  chosen: List<Top>,
+  table: [Amount?; 48],
+  top: Top,
+  roles: [Role; 7],
+  quarters: Quarters,
+) {
+  init(:lowest, chosen.first_items(2))
+  load(entries_of(table))
+  (snapshot, seasons) = (store.open("db"), seasons_of(roles))
+  at_least = Threshold.share(Share { part: quarters, whole: 4 })
+  var won = Map.of(names, name => (name, List<(Int, List<Int>)>()))
+  for at, season in seasons {
+    for winner in answer(snapshot, Question.together(top, [season], at_least), true).winners {
+      won[winner.name].push((at, winner.listed().1))
+    }
+  }
+
+  for needed in 1..=seasons.size + 1 {
+    question = Question.year_by_year(top, seasons, at_least, :count(needed))
+    expected = won.map((name, wins) => (name, wins)).filter(it => it.1.size >= needed)
+    expect answer(snapshot, question, true).winners.map(it => (it.name, it.won())) == expected
+    expect answer(snapshot, question, false).winners.map(it => it.name) == expected.map(it => it.0)
+  }
+}
+
+// Whether the station has won each season, by what's known. It's none if that's still open.
+fn model_outcomes(
+  entries: [Entry],
+  stored: [Top],
+  top: Int,
+  reranked: [Week],
+  station: Int,
+  seasons: [Period],
+  quarters: Int,
+) -> List<Bool?> {
+  seasons.map(season => {
+    (least, most) = model_bounds(entries, stored, top, reranked, station, season)
+    enough = (season.last - season.first + 1) * quarters
+    if least * 4 >= enough { some(true) } else if most * 4 < enough { some(false) } else { none }
+  })
+}
+
+fn model_qualification(outcomes: [Bool?], needed: Int) -> Bool? {
+  if outcomes.count(it => it == true) >= needed { return true }
+  if outcomes.count(it => it != false) < needed { false } else { none }
+}
+
+test "year by year, a week is read only if the answer still needs it" (
+  chosen: List<Top>,
+  table: [Amount?; 48],
+  top: Top,
+  roles: [Role; 7],
+  quarters: Quarters,
+) {
+  (stored, entries, seasons) = (chosen.first_items(2), entries_of(table), seasons_of(roles))
+  init(:lowest, stored)
+  load(entries)
+  snapshot = store.open("db")
+  at_least = Threshold.share(Share { part: quarters, whole: 4 })
+  for needed in 1..=seasons.size {
+    question = Question.year_by_year(top, seasons, at_least, :count(needed))
+    (decided, to_decide) = answer_and_reads(snapshot, question, false)
+    (listed, reads) = answer_and_reads(snapshot, question, true)
+    expect reads.starts_with(to_decide)
+
+    early = List.filled_by(names.size, station => {
+      model_qualification(
+        model_outcomes(entries, stored, top, [], station, seasons, quarters),
+        needed,
+      )
+    })
+
+    work = Work {
+      accepted: early.count(it => it == true),
+      rejected: early.count(it => it == false),
+      undecided: early.count(it => it is none),
+      reranked_to_decide: to_decide.size,
+    }
+
+    expect decided.work == work
+    expect listed.work == Work { ..work, reranked_to_list: reads.size - to_decide.size }
+
+    for at, week in reads {
+      season = seasons.find_where(it => it.has(week)) else panic("it's outside the seasons")
+      expect any station in 0..names.size {
+        outcomes = model_outcomes(entries, stored, top, reads[..at], station, seasons, quarters)
+        qualifies = model_qualification(outcomes, needed)
+        is_wanted = if at < to_decide.size {
+          qualifies is none and outcomes[season] is none
+        } else {
+          qualifies == true and outcomes[season] != false
+        }
+
+        is_wanted and model_knowledge(entries, stored, top, reads[..at], station, week) is none
+      }
+    }
+  }
 }
