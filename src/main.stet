@@ -10,10 +10,11 @@ import ./database
 import ./question
 import ./question { Question }
 import ./report
+import ./report { Layout }
 import ./season { Season, Years }
 import ./settings { Order, Settings }
 import ./store
-import ./threshold { Threshold }
+import ./threshold { Threshold, YearsToWin }
 import ./values { Marks, Notation }
 
 // Finds the stations that ranked among the leaders for most of a period.
@@ -40,14 +41,15 @@ data Load {
 }
 
 data Ask {
-  top: Cutoff,          // the worst rank that qualifies
-  from: WeekName?,      // the first week of the period, such as 2026-W01
-  to: WeekName?,        // the last week of the period
-  season: Season?,      // in place of --from and --to, the weeks of each year, such as W23..W35
-  years: Years?,        // the years in which those seasons start, such as 1996..2025
-  at_least: Threshold,  // how much of the period: 3/4, 75% or a number of weeks
-  names_only: Bool,     // leave out the weeks, which may save reranking
-  explain: Bool,        // say on standard error how the answer was found
+  top: Cutoff,            // the worst rank that qualifies
+  from: WeekName?,        // the first week of the period, such as 2026-W01
+  to: WeekName?,          // the last week of the period
+  season: Season?,        // in place of --from and --to, the weeks of each year, such as W23..W35
+  years: Years?,          // the years in which those seasons start, such as 1996..2025
+  at_least: Threshold,    // how much of the period: 3/4, 75% or a number of weeks
+  in_years: YearsToWin?,  // judge each season alone, and need this many: 2/3, 50% or a number
+  names_only: Bool,       // leave out the weeks, which may save reranking
+  explain: Bool,          // say on standard error how the answer was found
 }
 
 Options is cli.Cli { command as "COMMAND" }
@@ -60,7 +62,8 @@ Ask is cli.Cli {
   to as "--to WEEK",
   season as "--season WEEKS",
   years as "--years YEARS",
-  at_least as "--at-least SHARE"
+  at_least as "--at-least SHARE",
+  in_years as "--in-years SHARE"
 }
 
 const refused: u8 = 1
@@ -80,11 +83,19 @@ fn run(command: Command) {
 }
 
 fn ask(folder: Path, options: Ask) {
-  asked = Question.together(options.top, options.periods(), options.at_least)
+  (asked, layout) = options.question()
   lists_weeks = not options.names_only
   answer = question.answer(store.open(folder), asked, lists_weeks)
-  print(report.winners(answer, lists_weeks))
-  if options.explain { io.print_error(report.explanation(asked, answer)) }
+  print(report.winners(answer, lists_weeks, layout))
+  if options.explain { io.print_error(report.explanation(asked, answer, layout)) }
+}
+
+fn Ask.question(self) -> (Question, Layout) {
+  in_years = @in_years else return (Question.together(@top, @periods(), @at_least), :together)
+  if @season is none { fail usage("--in-years needs --season") }
+  seasons = @periods()
+  years = @years else panic("a season has its years")
+  (Question.year_by_year(@top, seasons, @at_least, in_years.threshold), :year_by_year(years.first))
 }
 
 // The plain period, or each year's season.

@@ -237,6 +237,59 @@ test "W53 ends a season in any year, and a run goes on across seasons that touch
   })
 }
 
+test "year by year, a share is of each season's own weeks" with scenarios {
+  with_winters(() => {
+    stdout = """
+      station,seasons_won,year,count,weeks
+      Ayr,2,2019,3,2019-W51..2020-W01
+      Ayr,2,2021,4,2021-W51..2022-W02
+      Bude,1,2019,3,2019-W51..2019-W52 2020-W02
+      Cork,1,2020,4,2020-W51..2021-W01
+
+      """
+
+    expect_output("ask db --top 2 {in_winter} --at-least 3/4 --in-years 1", stdout)
+    expect_output(
+      "ask db --top 2 {in_winter} --at-least 3/4 --in-years 4",
+      "station,seasons_won,year,count,weeks\n",
+    )
+  })
+}
+
+test "a season with no readings is lost, and counts among the years" with scenarios {
+  with_winters(() => {
+    options = "--season W51..W02 --years 2019..2023 --at-least 1/2 --in-years 50%"
+    found = run_command("ask db --top 2 {options} --names-only --explain")
+    expect found.exit_code == 0 and found.stdout == "station\nAyr\nCork\n"
+
+    // Rank 1 gives nobody more than two seasons, and rank 3 gives Dale none.
+    expect found.stderr.lines().size == 4
+    expect found.stderr.starts_with("""
+      seasons: 3 needed of 5
+      cutoffs: 1 below, 3 above
+      stations: 0 accepted early, 1 rejected early, 3 undecided
+      """)
+  })
+}
+
+test "every year of the calendar can be asked about, and has four digits" with scenarios {
+  with_january(() => {
+    rows =
+      "Elgin,0001-W01,1\nElgin,0001-W52,1\nElgin,0002-W01,1\nElgin,9999-W51,1\nElgin,9999-W52,1"
+    expect_output("load db", "", input: header + rows)
+    command = "ask db --top 2 --season W01..W53 --years 0001..9999 --at-least 1 --in-years 3"
+    stdout = """
+      station,seasons_won,year,count,weeks
+      Elgin,3,0001,2,0001-W01 0001-W52
+      Elgin,3,0002,1,0002-W01
+      Elgin,3,9999,2,9999-W51..9999-W52
+
+      """
+
+    expect_output(command, stdout)
+  })
+}
+
 test "a period that makes no sense is refused, before the store is looked for" with scenarios {
   (options, message) = each(
     ("", "a period is needed"),
@@ -256,6 +309,12 @@ test "a period that makes no sense is refused, before the store is looked for" w
     ("--season W23 --years 0000..2020", "from 0001 to 9999"),
     ("--season W23 --years 2021..2020", "reverse order"),
     ("--season W52..W01 --years 9998..9999", "past 9999-W52"),
+    ("{in_january} --in-years 1", "--in-years needs --season"),
+    ("--years 2020 --in-years 1", "--in-years needs --season"),
+    ("--season W23 --in-years 1", "--season needs --years"),
+    ("{in_winter} {in_january} --in-years 1", "can't be mixed"),
+    ("{in_winter} --in-years 0", "or a number of years"),
+    ("{in_winter} --in-years 4/3", "or a number of years"),
   )
 
   scenarios.run(main, autostart: false, () => {

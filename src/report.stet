@@ -1,7 +1,7 @@
 // What the commands print. The tables are CSV.
 import csv
 import ./calendar
-import ./calendar { Week }
+import ./calendar { Week, Year }
 import ./cutoffs
 import ./database
 import ./question { Answer, Question }
@@ -35,14 +35,34 @@ pub fn stretches(snapshot: Snapshot, name: Text) -> Text {
   out.take_text()
 }
 
-pub fn winners(answer: Answer, lists_weeks: Bool) -> Text {
-  var out = new_table(if lists_weeks { ["station", "count", "weeks"] } else { ["station"] })
+// Year by year, the question's contests are the seasons of consecutive years.
+pub type Layout = together | year_by_year(first: Year)
+
+pub fn winners(answer: Answer, lists_weeks: Bool, layout: Layout) -> Text {
+  var out = new_table(match layout {
+    _ if not lists_weeks => ["station"]
+    :together => ["station", "count", "weeks"]
+    :year_by_year(_) => ["station", "seasons_won", "year", "count", "weeks"]
+  })
+
   for winner in answer.winners {
-    match winner.wins {
-      some(wins) => for win in wins {
-        out.write_row([winner.name, "{win.weeks.size()}", "{win.weeks}"])
+    wins = winner.wins else {
+      out.write_row([winner.name])
+      continue
+    }
+
+    for win in wins {
+      (count, weeks) = ("{win.weeks.size()}", "{win.weeks}")
+      match layout {
+        :together => out.write_row([winner.name, count, weeks])
+        :year_by_year(first) => out.write_row([
+          winner.name,
+          "{wins.size}",
+          (first + win.contest).zero_pad(4),
+          count,
+          weeks,
+        ])
       }
-      none => out.write_row([winner.name])
     }
   }
 
@@ -50,11 +70,17 @@ pub fn winners(answer: Answer, lists_weeks: Bool) -> Text {
 }
 
 // How an answer was found, in a few lines for a person to read.
-pub fn explanation(question: Question, answer: Answer) -> Text {
+pub fn explanation(question: Question, answer: Answer, layout: Layout) -> Text {
+  needs = match layout {
+    :together =>
+      "weeks: {question.contests[0].needed} needed of {question.contests[0].period.size()}"
+    :year_by_year(_) => "seasons: {question.needed} needed of {question.contests.size}"
+  }
+
   work = answer.work
   inner = answer.inner.map(cutoffs.name) else "none"
   """
-    weeks: {question.contests[0].needed} needed of {question.contests[0].period.size()}
+    {needs}
     cutoffs: {inner} below, {cutoffs.name(answer.outer)} above
     stations: {work.accepted} accepted early, {work.rejected} rejected early, {work.undecided} undecided
     weeks reranked: {work.reranked_to_decide} to decide, {work.reranked_to_list} more to list

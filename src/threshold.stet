@@ -1,4 +1,4 @@
-// How much of a period a station has to qualify in.
+// How much of a period a station has to qualify in, or how many of the years it has to win.
 
 pub type Positive = Int where it >= 1
 
@@ -44,6 +44,19 @@ pub Threshold is FromText {
       (count, none) => :count(try Positive.of(try count.to_int()))
     }
   }
+}
+
+// A threshold that counts years. Only its message differs.
+pub data YearsToWin { threshold: Threshold }
+
+pub YearsToWin is Shown {
+  fn text(self) -> Text { "{@threshold}" }
+}
+
+pub YearsToWin is FromText {
+  misfit = "must be a share above zero, such as 2/3 or 50%, or a number of years, such as 20"
+
+  fn read(text: Str) -> YearsToWin? { YearsToWin { threshold: try Threshold.read(text) } }
 }
 
 fn share_of(part: Int, whole: Int) -> Threshold? {
