@@ -133,7 +133,7 @@ pub fn answer(snapshot: Snapshot, question: Question, lists_weeks: Bool) -> Answ
       and question.is_bracketed_tightly(bracket)
   }
 
-  claim before tally.list_wins(bracket, contests, _, _) {
+  claim before tally.list_wins(bracket, contests, _, _, _) {
     contests == question.contests and question.is_bracketed_tightly(bracket)
   }
 
@@ -184,7 +184,9 @@ pub fn answer(snapshot: Snapshot, question: Question, lists_weeks: Bool) -> Answ
 
     var winner = Winner { station, name: names[station], wins: none }
     if lists_weeks {
-      winner.wins = tally.list_wins(brackets[station], question.contests, snapshot, edit reranker)
+      has_won_all = question.needed == question.contests.size
+      winner.wins =
+        tally.list_wins(brackets[station], question.contests, has_won_all, snapshot, edit reranker)
     }
 
     winners.push(winner)

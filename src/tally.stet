@@ -80,16 +80,18 @@ pub fn wins_enough(
   bounds.verdict(needed) is :accepted
 }
 
-// The contests that the station wins. One that it loses is reranked only until it's lost.
+// The contests that the station wins. One that it loses is reranked only until it's lost. If it's
+// known to have won them all, as a plain question's winner is, they aren't decided again.
 pub fn list_wins(
   bracket: Bracket,
   contests: [Contest],
+  has_won_all: Bool,
   snapshot: Snapshot,
   edit reranker: Reranker,
 ) -> List<Win> {
   var wins = List<Win>()
   for at, contest in contests {
-    if bracket.wins(contest, snapshot, edit reranker) {
+    if has_won_all or bracket.wins(contest, snapshot, edit reranker) {
       weeks = bracket.qualifying_weeks(contest.period, snapshot, edit reranker)
       wins.push(Win { contest: at, weeks })
     }
