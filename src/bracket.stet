@@ -64,8 +64,15 @@ pub fn Bracket.bounds(self, period: Stretches) -> Bounds {
   Bounds { least: @inner.count_shared(period), most: @outer.count_shared(period) }
 }
 
-pub fn Bracket.stored_verdict(self, contest: Contest) -> Verdict {
-  @bounds(contest.period).verdict(contest.needed)
+// What the stored stretches alone say of a contest.
+pub spec fn Bracket.stored_verdict(self, contest: Contest) -> Verdict {
+  if contest.period.weeks().count(week => @inner.holds(week)) >= contest.needed {
+    :accepted
+  } else if contest.period.weeks().count(week => @outer.holds(week)) < contest.needed {
+    :rejected
+  } else {
+    :undecided
+  }
 }
 
 // Whether only a rerank can tell if the week qualifies.
@@ -74,9 +81,12 @@ pub spec fn Bracket.is_open(self, period: Stretches, week: Int) -> Bool {
 }
 
 // The weeks that only a rerank can settle.
+spec fn Bracket.open_in(self, period: Stretches) -> List<Int> {
+  period.weeks().filter(week => @outer.holds(week)).filter(week => not @inner.holds(week))
+}
+
 fn Bracket.open_weeks(self, period: Stretches) -> List<Week> {
-  claim result
-    == period.weeks().filter(week => @outer.holds(week)).filter(week => not @inner.holds(week))
+  claim result == @open_in(period)
 
   possible = @outer.shared_weeks(period)
   var open = List<Week>()
@@ -87,40 +97,69 @@ fn Bracket.open_weeks(self, period: Stretches) -> List<Week> {
   open
 }
 
+// The open weeks that haven't been reranked.
+spec fn Bracket.unknown_in(self, period: Stretches, reranker: Reranker) -> List<Int> {
+  @open_in(period).filter(week => Week.of(week) is some(valid) and not reranker.done.has(valid))
+}
+
 // The stored bounds, narrowed by the weeks that were reranked already, which cost nothing. It stops
 // once they settle the contest.
 pub fn Bracket.known_bounds(self, contest: Contest, reranker: Reranker) -> Bounds {
-  spec stored = @bounds(contest.period)
-  spec unknown = @open_weeks(contest.period).filter(week => not reranker.done.has(week))
-  claim stored.least <= result.least and result.most <= stored.most
+  spec top = reranker.top
+  claim @stored_verdict(contest) is :undecided
+    or result.verdict(contest.needed) == @stored_verdict(contest)
   claim every contents: Contents {
-    if reranker.agrees(contents) and @encloses(contents, reranker.top, contest.period) {
-      result.least <= contents.count_inside(@station, reranker.top, contest.period) <= result.most
-        and if result.verdict(contest.needed) is :undecided {
-          result.most == result.least + unknown.size
-            and result.least
-                + unknown.count(week => contents.is_inside(@station, reranker.top, week))
-              == contents.count_inside(@station, reranker.top, contest.period)
-        }
+    if reranker.agrees(contents) and @encloses(contents, top, contest.period) {
+      result.least <= contents.count_inside(@station, top, contest.period) <= result.most
+    }
+  }
+
+  // If they don't settle it, it has used them all.
+  claim if result.verdict(contest.needed) is :undecided {
+    every contents: Contents {
+      if reranker.agrees(contents) and @encloses(contents, top, contest.period) {
+        result.most == result.least + @unknown_in(contest.period, reranker).size
+          and result.least + @unknown_in(contest.period, reranker)
+              .count(week => contents.is_inside(@station, top, week))
+            == contents.count_inside(@station, top, contest.period)
+      }
     }
   }
 
   var bounds = @bounds(contest.period)
   prove every contents: Contents {
-    if @encloses(contents, reranker.top, contest.period) {
-      bounds.most == bounds.least + @open_weeks(contest.period).size
-        and bounds.least + @open_weeks(contest.period)
-            .count(week => contents.is_inside(@station, reranker.top, week))
-          == contents.count_inside(@station, reranker.top, contest.period)
+    if @encloses(contents, top, contest.period) {
+      bounds.most == bounds.least + @open_in(contest.period).size
+        and bounds.least
+            + @open_in(contest.period).count(week => contents.is_inside(@station, top, week))
+          == contents.count_inside(@station, top, contest.period)
     }
   } by {
-    open_weeks_make_up_the_gap(self, contest.period.weeks(), contents, reranker.top)
+    open_weeks_make_up_the_gap(self, contest.period.weeks(), contents, top)
   }
 
   if bounds.verdict(contest.needed) is not :undecided { return bounds }
-  for week in @open_weeks(contest.period) {
+  open = @open_weeks(contest.period)
+  spec var skipped = List<Week>()
+  for at, week in open {
+    invariant skipped == open[..at].filter(it => not reranker.done.has(it))
+    invariant every contents: Contents {
+      if reranker.agrees(contents) and @encloses(contents, top, contest.period) {
+        bounds.most == bounds.least + skipped.size + open.size - at
+          and bounds.least
+              + skipped.count(it => contents.is_inside(@station, top, it))
+              + open[at..].count(it => contents.is_inside(@station, top, it))
+            == contents.count_inside(@station, top, contest.period)
+      }
+    }
+
     if bounds.verdict(contest.needed) is not :undecided { break }
-    if reranker.recall(@station, week) is some(is_inside) { bounds.narrow(is_inside) }
+    match reranker.recall(@station, week) {
+      some(is_inside) => bounds.narrow(is_inside)
+      none => {
+        spec skipped = skipped + [week]
+      }
+    }
   }
 
   bounds
@@ -137,6 +176,8 @@ pub fn Bracket.wins(self, contest: Contest, snapshot: Snapshot, edit reranker: R
   claim before database.read_ranking(_, week) {
     @is_open(contest.period, week) and @stored_verdict(contest) is :undecided
   }
+
+  claim if succeeds and result { @stored_verdict(contest) is not :rejected }
 
   claim every contents: Contents {
     if succeeds

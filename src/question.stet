@@ -68,6 +68,10 @@ spec fn Question.admits(self, contents: Contents, station: Int) -> Bool {
   tally.count_won(@contests, contents, station, @top) >= @needed
 }
 
+spec fn Question.asks_about(self, week: Int) -> Bool {
+  any contest in @contests { contest.period.holds(week) }
+}
+
 spec fn Question.is_bracketed_tightly(self, bracket: Bracket) -> Bool {
   every contents: Contents {
     if database.reads_agree(contents) {
@@ -109,6 +113,20 @@ pub fn answer(snapshot: Snapshot, question: Question, lists_weeks: Bool) -> Answ
     }
   }
 
+  // A week outside the contests is never listed, and never reranked.
+  claim every contents: Contents {
+    if succeeds and database.reads_agree(contents) {
+      every winner in result.winners {
+        every week: Week {
+          not (winner.wins is some(wins) and wins.any(win => win.weeks.holds(week)))
+            or question.asks_about(week)
+        }
+      }
+    }
+  }
+
+  claim before database.read_ranking(_, week) { question.asks_about(week) }
+
   // Each is listed once, in order of name.
   claim if succeeds {
     result.winners.all_distinct(winner => winner.station)
@@ -125,6 +143,13 @@ pub fn answer(snapshot: Snapshot, question: Question, lists_weeks: Bool) -> Answ
   // Only a tally asks for a week's readings, and its claims say when it may.
   claim never uses database.read_ranking except [tally.wins_enough, tally.list_wins]
   claim if not lists_weeks { tally.list_wins never called }
+
+  // Listing reranks for qualifying stations alone.
+  claim before tally.list_wins(bracket, _, _, _, _) {
+    every contents: Contents {
+      if database.reads_agree(contents) { question.admits(contents, bracket.station) }
+    }
+  }
 
   // No bracket leaves open a week that a stored cutoff settles.
   claim before tally.wins_enough(bracket, contests, needed, _, _) {

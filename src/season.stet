@@ -1,6 +1,6 @@
 // The same weeks of every year, such as W23..W35, and the years that they're asked about.
 import ./calendar
-import ./calendar { Period, WeekNumber, Year }
+import ./calendar { Period, Week, WeekNumber, Year }
 
 // It includes both ends. W53 stands for the year's last week, so it can only be the end.
 pub data Season { first: WeekNumber, last: WeekNumber }
@@ -18,9 +18,27 @@ pub fn Season.fits(self, years: Years) -> Bool {
   years.last < calendar.last_year or not @crosses_new_year()
 }
 
+// Whether the week is in the season of `year`, going by its number in its own year.
+spec fn Season.has(self, year: Year, week: Int) -> Bool {
+  if @first <= @last {
+    is_numbered(week, year, @first, @last)
+  } else {
+    is_numbered(week, year, @first, 53)
+      or (year < calendar.last_year and is_numbered(week, year + 1, 1, @last))
+  }
+}
+
+spec fn is_numbered(week: Int, year: Year, low: Int, high: Int) -> Bool {
+  calendar.weeks_of(year).has(week) and low <= week - calendar.weeks_of(year).first + 1 <= high
+}
+
 // Its weeks in each of the years, in order.
 pub fn Season.periods(self, years: Years) -> List<Period> {
   require @can_start(), @fits(years), years.first <= years.last
+  claim result.size == years.last - years.first + 1
+  claim every at, period in result {
+    every week: Week { period.has(week) == @has(years.first + at, week) }
+  }
 
   List.filled_by(years.last - years.first + 1, at => @period_in(years.first + at))
 }

@@ -35,6 +35,8 @@ pub spec fn Stretches.weeks(self) -> List<Int> {
   claim every week: Int { result.has(week) == @holds(week) }
   claim every at in 1..result.size { result[at - 1] < result[at] }
 
+  proof runs_list_their_weeks(@runs)
+
   @runs.flat_map(run => run.weeks())
 }
 
@@ -183,4 +185,26 @@ proof fn one_more_run(stretches: Stretches, at: Int, from: Int, to: Int) {
       + range_list(max(stretches.runs[at].first, from), min(stretches.runs[at].last + 1, to))
 
   if from < to { one_more_run(stretches, at, from, to - 1) }
+}
+
+proof fn runs_list_their_weeks(runs: [Period]) {
+  require every at in 1..runs.size { runs[at - 1].last < runs[at].first }
+  decreases runs.size
+
+  spec weeks = runs.flat_map(run => run.weeks())
+  claim every week: Int { weeks.has(week) == covers(runs, week) }
+  claim every week in weeks { runs.size > 0 and week <= runs[runs.size - 1].last }
+  claim every at in 1..weeks.size { weeks[at - 1] < weeks[at] }
+
+  if runs.size > 0 {
+    spec earlier = runs[..runs.size - 1]
+    spec last = runs[runs.size - 1]
+    runs_list_their_weeks(earlier)
+    prove every week in last.first..=last.last { last.weeks()[week - last.first] == week }
+    prove every week: Int { last.weeks().has(week) == (last.first <= week <= last.last) }
+    prove weeks == earlier.flat_map(run => run.weeks()) + last.weeks()
+    prove every week: Int {
+      covers(runs, week) == (covers(earlier, week) or last.first <= week <= last.last)
+    }
+  }
 }

@@ -45,8 +45,14 @@ pub fn stored_bounds(bracket: Bracket, contests: [Contest]) -> Bounds {
   claim result.most == contests.count(it => bracket.stored_verdict(it) is not :rejected)
 
   var bounds = Bounds { least: 0, most: contests.size }
-  for contest in contests {
-    verdict = bracket.stored_verdict(contest)
+  for at, contest in contests {
+    invariant bounds.least == contests[..at].count(it => bracket.stored_verdict(it) is :accepted)
+    invariant bounds.most
+      == contests[..at].count(it => bracket.stored_verdict(it) is not :rejected)
+        + contests.size
+        - at
+
+    verdict = bracket.bounds(contest.period).verdict(contest.needed)
     if verdict is not :undecided { bounds.narrow(verdict is :accepted) }
   }
 
@@ -62,8 +68,43 @@ pub fn wins_enough(
   snapshot: Snapshot,
   edit reranker: Reranker,
 ) -> Bool {
+  spec top = old reranker.top
+  claim if succeeds { reranker.accounts_for_reads(old reranker) }
+  claim before database.read_ranking(_, week) {
+    not (old reranker).done.has(week) and database.read_ranking(week: week) never returned _
+  }
+
+  // It reads nothing for a station, or in a contest, that the stored stretches settle.
+  claim before database.read_ranking(_, week) {
+    stored_bounds(bracket, contests).verdict(needed) is :undecided and any contest in contests {
+      bracket.is_open(contest.period, week) and bracket.stored_verdict(contest) is :undecided
+    }
+  }
+
+  claim every contents: Contents {
+    if succeeds
+        and database.reads_agree(contents)
+        and (old reranker).agrees(contents)
+        and encloses(bracket, contests, contents, top) {
+      reranker.agrees(contents)
+        and result == (count_won(contests, contents, bracket.station, top) >= needed)
+    }
+  }
+
   var bounds = Bounds { least: 0, most: contests.size }, open = List<Size>()
   for at, contest in contests {
+    invariant open.all(it => it < at)
+    invariant bounds.most == bounds.least + open.size + contests.size - at
+    invariant bounds.least >= contests[..at].count(it => bracket.stored_verdict(it) is :accepted)
+    invariant bounds.least + open.size
+      <= contests[..at].count(it => bracket.stored_verdict(it) is not :rejected)
+    invariant every contents: Contents {
+      if reranker.agrees(contents) and encloses(bracket, contests, contents, top) {
+        bounds.least + open.count(it => contests[it].is_won_by(contents, bracket.station, top))
+          == count_won(contests[..at], contents, bracket.station, top)
+      }
+    }
+
     if bounds.verdict(needed) is not :undecided { break }
     match bracket.known_bounds(contest, reranker).verdict(contest.needed) {
       :accepted => bounds.narrow(true)
@@ -72,7 +113,21 @@ pub fn wins_enough(
     }
   }
 
-  for at in open {
+  if bounds.verdict(needed) is not :undecided { return bounds.verdict(needed) is :accepted }
+  for done, at in open {
+    invariant reranker.accounts_for_reads(old reranker)
+    invariant bounds.most == bounds.least + open.size - done
+    invariant every contents: Contents {
+      if database.reads_agree(contents)
+          and (old reranker).agrees(contents)
+          and encloses(bracket, contests, contents, top) {
+        reranker.agrees(contents)
+          and bounds.least
+              + open[done..].count(it => contests[it].is_won_by(contents, bracket.station, top))
+            == count_won(contests, contents, bracket.station, top)
+      }
+    }
+
     if bounds.verdict(needed) is not :undecided { break }
     bounds.narrow(bracket.wins(contests[at], snapshot, edit reranker))
   }
@@ -89,8 +144,43 @@ pub fn list_wins(
   snapshot: Snapshot,
   edit reranker: Reranker,
 ) -> List<Win> {
+  spec top = old reranker.top
+  claim if succeeds { reranker.accounts_for_reads(old reranker) }
+  claim before database.read_ranking(_, week) {
+    not (old reranker).done.has(week) and database.read_ranking(week: week) never returned _
+  }
+
+  claim before database.read_ranking(_, week) {
+    any contest in contests {
+      bracket.is_open(contest.period, week)
+        and (has_won_all or bracket.stored_verdict(contest) is not :rejected)
+    }
+  }
+
+  claim every contents: Contents {
+    if succeeds
+        and database.reads_agree(contents)
+        and (old reranker).agrees(contents)
+        and encloses(bracket, contests, contents, top)
+        and (not has_won_all
+          or count_won(contests, contents, bracket.station, top) == contests.size) {
+      reranker.agrees(contents) and are_won(result, contests, contents, bracket.station, top)
+    }
+  }
+
   var wins = List<Win>()
   for at, contest in contests {
+    invariant reranker.accounts_for_reads(old reranker)
+    invariant every contents: Contents {
+      if database.reads_agree(contents)
+          and (old reranker).agrees(contents)
+          and encloses(bracket, contests, contents, top)
+          and (not has_won_all
+            or count_won(contests, contents, bracket.station, top) == contests.size) {
+        reranker.agrees(contents) and are_won(wins, contests[..at], contents, bracket.station, top)
+      }
+    }
+
     if has_won_all or bracket.wins(contest, snapshot, edit reranker) {
       weeks = bracket.qualifying_weeks(contest.period, snapshot, edit reranker)
       wins.push(Win { contest: at, weeks })
