@@ -162,6 +162,11 @@ pub fn Bracket.known_bounds(self, contest: Contest, reranker: Reranker) -> Bound
     }
   }
 
+  // The weeks that it skipped are those that `wins` may go on to rerank.
+  prove if bounds.verdict(contest.needed) is :undecided {
+    skipped == @unknown_in(contest.period, reranker)
+  }
+
   bounds
 }
 

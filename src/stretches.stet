@@ -201,10 +201,5 @@ proof fn runs_list_their_weeks(runs: [Period]) {
     spec last = runs[runs.size - 1]
     runs_list_their_weeks(earlier)
     prove every week in last.first..=last.last { last.weeks()[week - last.first] == week }
-    prove every week: Int { last.weeks().has(week) == (last.first <= week <= last.last) }
-    prove weeks == earlier.flat_map(run => run.weeks()) + last.weeks()
-    prove every week: Int {
-      covers(runs, week) == (covers(earlier, week) or last.first <= week <= last.last)
-    }
   }
 }

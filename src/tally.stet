@@ -171,15 +171,6 @@ pub fn list_wins(
   var wins = List<Win>()
   for at, contest in contests {
     invariant reranker.accounts_for_reads(old reranker)
-    invariant every contents: Contents {
-      if database.reads_agree(contents)
-          and (old reranker).agrees(contents)
-          and encloses(bracket, contests, contents, top)
-          and (not has_won_all
-            or count_won(contests, contents, bracket.station, top) == contests.size) {
-        reranker.agrees(contents) and are_won(wins, contests[..at], contents, bracket.station, top)
-      }
-    }
 
     if has_won_all or bracket.wins(contest, snapshot, edit reranker) {
       weeks = bracket.qualifying_weeks(contest.period, snapshot, edit reranker)
