@@ -809,28 +809,56 @@ fn Model.qualifies(self, top: Int, station: Int, week: Int) -> Bool {
   rank <= top
 }
 
-fn Model.answer(self, top: Int, first: Int, last: Int, needed: Int) -> Text {
+// How many of `weeks` the station qualifies in, and those weeks as they're printed.
+fn Model.listing(self, top: Int, station: Int, weeks: [Int]) -> (Int, Text) {
+  var runs = List<(Int, Int)>(), count = 0
+  for week in weeks {
+    if not @qualifies(top, station, week) { continue }
+    count += 1
+    if runs.last()?.1 == week - 1 { runs[runs.size - 1].1 = week } else { runs.push((week, week)) }
+  }
+
+  printed = runs.map(((from, to)) => {
+    if from == to { calendar.name(from) } else { "{calendar.name(from)}..{calendar.name(to)}" }
+  })
+
+  (count, printed.join(" "))
+}
+
+fn Model.answer(self, top: Int, weeks: [Int], needed: Int) -> Text {
   var out = "station,count,weeks\n"
   for station in 0..stations.size {
-    var runs = List<(Int, Int)>(), count = 0
-    for week in first..=last {
-      if not @qualifies(top, station, week) { continue }
-      count += 1
-      if runs.last()?.1 == week - 1 {
-        runs[runs.size - 1].1 = week
-      } else {
-        runs.push((week, week))
-      }
-    }
-
-    weeks = runs.map(((from, to)) => {
-      if from == to { calendar.name(from) } else { "{calendar.name(from)}..{calendar.name(to)}" }
-    })
-
-    if count >= needed { out.add("{csv_name(station)},{count},{weeks.join(" ")}\n") }
+    (count, printed) = @listing(top, station, weeks)
+    if count >= needed { out.add("{csv_name(station)},{count},{printed}\n") }
   }
 
   out
+}
+
+fn Model.yearly_answer(
+  self,
+  top: Int,
+  seasons: [(Int, List<Int>)],
+  quarters: Int,
+  thirds_of_years: Int,
+) -> Text {
+  var out = "station,seasons_won,year,count,weeks\n"
+  for station in 0..stations.size {
+    var rows = List<Text>()
+    for (year, weeks) in seasons {
+      (count, printed) = @listing(top, station, weeks)
+      if count * 4 >= weeks.size * quarters { rows.push("000{year},{count},{printed}") }
+    }
+
+    if rows.size * 3 < seasons.size * thirds_of_years { continue }
+    for row in rows { out.add("{csv_name(station)},{rows.size},{row}\n") }
+  }
+
+  out
+}
+
+fn weeks_from(first: Int, last: Int) -> List<Int> {
+  List.filled_by(last - first + 1, at => first + at)
 }
 
 // A row of a load: its station and week, and its amount.
@@ -908,12 +936,61 @@ test "after any loads and reindexes, ask prints what ranking afresh would" (
     for top in 1..=5 {
       expect_output(
         "ask db --top {top} {period} --at-least {quarters}/4",
-        model.answer(top, first, last, ((last - first + 1) * quarters).ceil_div(4)),
+        model.answer(top, weeks_from(first, last), ((last - first + 1) * quarters).ceil_div(4)),
       )
 
       expect_output(
         "ask db --top {top} --from 0001-W01 --to {calendar.name(330)} --at-least 1",
-        model.answer(top, 0, 330, 1),
+        model.answer(top, weeks_from(0, 330), 1),
+      )
+    }
+  })
+}
+
+// The marks lie in the years 0001 to 0007, of which 0004 has a W53.
+type EarlyYear = Int where 1 <= it <= 7
+type Start = Int where 1 <= it <= 52
+type Thirds = Int where 1 <= it <= 3
+
+// The weeks whose names sort from the season's first to its last.
+fn model_season(first: Int, last: Int, year: Int) -> List<Int> {
+  from = "000{year}-W{first.zero_pad(2)}"
+  to = "000{if last < first { year + 1 } else { year }}-W{last.zero_pad(2)}"
+  weeks_from(0, 420).filter(week => from <= calendar.name(week) <= to)
+}
+
+test "ask prints what ranking each week of the seasons afresh would" (
+  order: Order,
+  chosen: Chosen,
+  rows: List<Rows>,
+  season: (Start, calendar.WeekNumber),
+  ends: (EarlyYear, EarlyYear),
+  quarters: Quarters,
+  thirds: Thirds,
+) with scenarios {
+  set_time_limit(120s)
+  (first, last) = (min(ends.0, ends.1), max(ends.0, ends.1))
+  seasons = List.filled_by(last - first + 1, at => {
+    (first + at, model_season(season.0, season.1, first + at))
+  })
+
+  weeks = seasons.flat_map(it => it.1)
+  options = "--season W{season.0.zero_pad(2)}..W{season.1.zero_pad(2)} "
+    + "--years 000{first}..000{last} --at-least {quarters}/4"
+
+  scenarios.run(main, autostart: false, () => {
+    expect_output("init db --cutoffs {cutoffs_text(chosen)} --leaders {order}", "")
+    var model = Model { order }
+    model.load(rows)
+    for top in 1..=5 {
+      expect_output(
+        "ask db --top {top} {options}",
+        model.answer(top, weeks, (weeks.size * quarters).ceil_div(4)),
+      )
+
+      expect_output(
+        "ask db --top {top} {options} --in-years {thirds}/3",
+        model.yearly_answer(top, seasons, quarters, thirds),
       )
     }
   })

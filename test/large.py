@@ -42,13 +42,18 @@ def stretches(weeks):
     return " ".join(a if a == b else f"{a}..{b}" for a, b in zip(firsts, lasts))
 
 
-def compare(top, first, last, part, whole):
+def qualifying_weeks(top, weeks):
     qualifying = {station: set() for station in wetness}
-    for week in range(first, last + 1):
+    for week in weeks:
         values = sorted(readings[week].values())
         for station, value in readings[week].items():
             if 1 + bisect.bisect_left(values, value) <= top:
                 qualifying[station].add(week)
+    return qualifying
+
+
+def compare(top, first, last, part, whole):
+    qualifying = qualifying_weeks(top, range(first, last + 1))
     expected = [
         f"{station},{len(weeks)},{stretches(weeks)}"
         for station, weeks in sorted(qualifying.items())
@@ -60,11 +65,41 @@ def compare(top, first, last, part, whole):
     assert found.splitlines() == ["station,count,weeks", *expected], f"the top {top} differs"
 
 
+def compare_seasons(top, first, last, first_year, last_year, years_needed):
+    """Asks for half of the weeks, in both forms. A year past the readings has no weeks here."""
+    seasons = {}
+    for year in range(first_year, last_year + 1):
+        start, end = f"{year:04}-{first}", f"{year + (last < first):04}-{last}"
+        seasons[year] = range(bisect.bisect_left(week_names, start), bisect.bisect(week_names, end))
+    qualifying = qualifying_weeks(top, [week for season in seasons.values() for week in season])
+    seasons = {year: season for year, season in seasons.items() if season}
+    needed = sum(map(len, seasons.values())) // 2
+    together, yearly = [], []
+    for station, weeks in sorted(qualifying.items()):
+        if len(weeks) >= needed:
+            together.append(f"{station},{len(weeks)},{stretches(weeks)}")
+        own = {year: weeks.intersection(season) for year, season in seasons.items()}
+        won = [year for year in seasons if len(own[year]) * 2 >= len(seasons[year])]
+        if len(won) >= years_needed:
+            yearly += [f"{station},{len(won)},{y},{len(own[y])},{stretches(own[y])}" for y in won]
+    assert together and yearly, f"the top {top} has no winners, so it tests little"
+    years = f"{first_year:04}..{last_year:04}"
+    ask = ["ask", "db", "--top", top, "--season", f"{first}..{last}", "--years", years]
+    found = run(*ask, "--at-least", needed)
+    assert found.splitlines() == ["station,count,weeks", *together], f"the top {top} differs"
+    found = run(*ask, "--at-least", "1/2", "--in-years", years_needed)
+    header = "station,seasons_won,year,count,weeks"
+    assert found.splitlines() == [header, *yearly], f"the top {top} differs year by year"
+
+
 def compare_all():
     compare(3, 0, WEEKS - 1, 1, 2)
     compare(20, 100, 151, 3, 4)
     compare(35, 30, 400, 3, 4)
     compare(900, 0, WEEKS - 1, 1, 2)
+    compare_seasons(35, "W48", "W09", 2015, 2023, 5)
+    compare_seasons(20, "W01", "W53", 2016, 2023, 1)
+    compare_seasons(900, "W23", "W35", 1, 9999, 3)
     run("check", "db")
 
 
