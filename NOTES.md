@@ -1,7 +1,12 @@
 # Notes
 
 ## Open questions about the spec
-None.
+- **With `--skip-bad`, should the first of two rows that disagree be loaded?** The ticket calls a row
+  bad if it disagrees with an earlier one, which would load the first. But then Ayr,2026-W01,40 and
+  Ayr,2026-W01,0 would make Ayr wet in one order and the driest in the other, which breaks rule 9.
+  The ticket doesn't name that rule, so it's kept: **all** the rows for that station and week are
+  skipped, named and counted, the first too, and any stored reading stays. To have the first one
+  win, rule 9 would need an exception.
 
 ## Rules that must always hold
 1. I get the same stations, with the same weeks, as if every week were ranked afresh, whichever
@@ -19,6 +24,8 @@ None.
 11. A station wins a season exactly when a plain question over that season's weeks would list it,
     and with the same weeks.
 12. A week outside the seasons never counts, and is never reranked.
+13. With `--skip-bad`, the store ends up just as if the skipped rows hadn't been in the file.
+14. No row is skipped without my being told.
 
 ## Other rules
 The owner has settled the first five.
@@ -37,14 +44,21 @@ The owner has settled the first five.
 - With `--in-years`, a row's weeks stop at the ends of its season, even where seasons touch.
 - Values are exact, with up to six decimal places and a size of about nine trillion. One that
   doesn't fit is refused and never rounded, since rounding could make a tie.
-- One bad row refuses the whole load.
+- Without `--skip-bad`, one bad row refuses the whole load.
+- With `--skip-bad`, a row that's bad in itself disagrees with no other, so a good row for the same
+  station and week is loaded.
+- Skipped rows are named in the file's order, each once, by the line on which it starts. That goes for
+  rows that disagree too, whose message has no line when it refuses a load.
+- Skipped rows are named after the whole file has been read and before the store is opened. If they
+  can't be written to standard error, nothing is loaded. The count comes only once the load is kept.
+- The count always says `rows`, as in `skipped 1 of 1 rows`. Rows that agree are each counted.
 - Spaces around a mark are dropped, and an empty mark is a bad command line. If `--missing` is given
   more than once, all its marks count.
 - A load is UTF-8. Its header has `station`, `week` and `value` once each, spelled just so and in
   any order. Other columns are ignored.
 - ASCII spaces around a value, a week or a station's name are dropped. Names are otherwise compared
   exactly, so Ayr and AYR are two stations.
-- A station is known from the first row that names it, even if it has no readings left.
+- A station is known from the first loaded row that names it, even if it has no readings left.
 - Answers are in the byte order of the stations' names.
 - Stations are decided in the order in which they became known. So the order of rows can change how
   many weeks `--explain` says were reranked, though never the answer.
