@@ -15,6 +15,13 @@ pub type Batch { pub readonly names: List<Text>, pub readonly weeks: Map<Week, L
 
 pub data BadInput { line: Int, message: Text }
 
+pub BadInput is Shown {
+  fn text(self) -> Text { "line {@line}: {@message}" }
+}
+
+// The rows that a load left out, in the file's order, and how many rows it had in all.
+pub data Skipped { rows: List<BadInput> = [], out_of: Int = 0 }
+
 pub data Disagreement { station: Text, week: Week }
 
 // Whether all the rows of each station have the same number, or all have none.
@@ -72,22 +79,24 @@ pub unique type Parser {
   lines: csv.LineReader,
   positions: Map<Text, Size> = Map(),
   weeks: Map<Week, List<Row>> = Map(),
+  skipped: Skipped?,  // This is none if a bad row refuses the load.
 }
 
-pub fn Parser.new(take notation: Notation) -> Parser {
+pub fn Parser.new(take notation: Notation, skips_bad: Bool = false) -> Parser {
   // `finish` refuses a repeated name if it's one that matters.
   options = csv.Options {
     header_rules: csv.HeaderRules { duplicate_names: :first },
     max_row_bytes: system.no_limit,
   }
 
-  Parser { notation, lines: csv.named_line_reader_with(options) }
+  skipped = if skips_bad { some(Skipped {}) } else { none }
+  Parser { notation, lines: csv.named_line_reader_with(options), skipped }
 }
 
 // `line` includes its line ending.
 pub fn Parser.add_line(edit self, line: [u8]) { @handle(@lines.add_line(line)) }
 
-pub fn Parser.finish(take self) -> Batch {
+pub fn Parser.finish(take self) -> (Batch, Skipped?) {
   @handle(@lines.end())
   for column in ["station", "week", "value"] {
     match @lines.names.count(name => name == column) {
@@ -97,7 +106,7 @@ pub fn Parser.finish(take self) -> Batch {
     }
   }
 
-  Batch.new(@positions.keys(), take @weeks)
+  (Batch.new(@positions.keys(), take @weeks), take @skipped)
 }
 
 fn Parser.handle(edit self, result: csv.LineResult) {
@@ -109,19 +118,37 @@ fn Parser.handle(edit self, result: csv.LineResult) {
 }
 
 fn Parser.add_row(edit self) {
-  line = @lines.line
+  // A missing column is the header's fault, so it's never skipped.
   (name, week_text, value_text) =
     (cell(@lines, "station"), cell(@lines, "week"), cell(@lines, "value"))
-  if name.is_empty() { fail BadInput { line, message: "the station has no name" } }
-  week = calendar.parse(week_text)
-    else fail BadInput { line, message: "\"{week_text}\" isn't an ISO week, such as 2026-W05" }
-  value = @notation.read(value_text) catch bad {
-    fail BadInput { line, message: "\"{value_text}\" {bad.message}" }
+  if edit @skipped is some(skipped) { skipped.out_of += 1 }
+  (week, value) = read_row(@notation, @lines.line, name, week_text, value_text) catch bad {
+    edit skipped = @skipped else fail bad
+    skipped.rows.push(bad)
+    return
   }
 
   next_position = @positions.size
   station = @positions.get_or_insert(name, next_position)
   @weeks.get_or_insert(week, []).push(Row { station, value })
+}
+
+// Fails if the row is bad in itself, whatever the other rows say.
+fn read_row(
+  notation: Notation,
+  line: Int,
+  name: Str,
+  week_text: Str,
+  value_text: Str,
+) -> (Week, Value?) {
+  if name.is_empty() { fail BadInput { line, message: "the station has no name" } }
+  week = calendar.parse(week_text)
+    else fail BadInput { line, message: "\"{week_text}\" isn't an ISO week, such as 2026-W05" }
+  value = notation.read(value_text) catch bad {
+    fail BadInput { line, message: "\"{value_text}\" {bad.message}" }
+  }
+
+  (week, value)
 }
 
 fn cell(lines: csv.LineReader, column: Str) -> Str {

@@ -1,7 +1,7 @@
 fn parse(text: Str) -> Batch {
   var parser = Parser.new(Notation { allows_negative: true })
   for line in text.split('\n') { parser.add_line("{line}\n") }
-  parser.finish()
+  parser.finish().0
 }
 
 fn parse_row(row: Str) -> Batch { parse("station,week,value\n{row}") }

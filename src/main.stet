@@ -2,6 +2,7 @@
 import cli
 import io
 import system
+import unix { Stderr }
 import ./batch
 import ./calendar
 import ./calendar { Period, WeekName }
@@ -38,6 +39,7 @@ data Init {
 data Load {
   missing: List<Marks>,  // values that mean no reading, such as -999,NA
   allow_negative: Bool,  // take values below zero as readings
+  skip_bad: Bool,        // load the other rows, and name each bad one on standard error
 }
 
 data Ask {
@@ -73,12 +75,28 @@ fn run(command: Command) {
   match command {
     :init(folder, init) =>
       database.init(folder.path(), Settings { order: init.leaders, cutoffs: init.cutoffs.stored() })
-    :load(folder, file, options) => database.load(folder.path(), read_batch(file, options))
+    :load(folder, file, options) => load(folder.path(), file, options)
     :ask(folder, options) => ask(folder.path(), options)
     :rank(folder, name) => print(report.ranks(store.open(folder.path()), name.week))
     :stretches(folder, name) => print(report.stretches(store.open(folder.path()), name))
     :reindex(folder, chosen) => database.reindex(folder.path(), chosen.stored())
     :check(folder) => print(report.summary(database.check(store.open(folder.path()))))
+  }
+}
+
+// Skipped rows are named first, so that no crash can leave a load kept and its skips untold.
+fn load(folder: Path, file: cli.File?, options: Load) {
+  (rows, skipping) = read_batch(file, options)
+  skipped = skipping else return database.load(folder, rows)
+  for bad in skipped.rows { name_skipped(bad) }
+  database.load(folder, rows)
+  io.print_error("skipped {skipped.rows.size} of {skipped.out_of} rows")
+}
+
+// Unlike `complain`, this fails if the line can't be written.
+fn name_skipped(bad: batch.BadInput) {
+  if Stderr.write("{complaint(bad.text())}\n") is :failed(reason) {
+    fail io.error("standard error", reason)
   }
 }
 
@@ -124,10 +142,11 @@ fn Ask.periods(self) -> List<Period> {
 fn usage(message: LogLine) -> cli.Error { cli.invalid("neartop", message) }
 
 // Reads standard input if there's no file.
-fn read_batch(file: cli.File?, options: Load) -> batch.Batch {
+fn read_batch(file: cli.File?, options: Load) -> (batch.Batch, batch.Skipped?) {
   marks = options.missing.flat_map(it => it.named)
   notation = Notation { marks, allows_negative: options.allow_negative }
-  var input = io.reader_or_stdin(file?.path()), parser = batch.Parser.new(notation)
+  var input = io.reader_or_stdin(file?.path())
+  var parser = batch.Parser.new(notation, options.skip_bad)
   while input.read_until('\n') is some(line) { parser.add_line(concat([line, "\n"])) }
   parser.finish()
 }
@@ -140,7 +159,7 @@ fn main() -> u8 {
   run(options.command) catch e {
     return match e {
       cli.Error(error) => cli.report(error)
-      batch.BadInput(bad) => complain(refused, "line {bad.line}: {bad.message}")
+      batch.BadInput(bad) => complain(refused, bad.text())
       batch.Disagreement(rows) =>
         complain(refused, "the rows for \"{rows.station}\" in {calendar.name(rows.week)} disagree")
       database.AlreadyMade(_) => complain(refused, "that folder has a store already")
@@ -154,6 +173,6 @@ fn main() -> u8 {
   0
 }
 
-fn complain(exit_code: u8, message: Str) -> u8 {
-  io.report(exit_code, "neartop: {system.unquoted_line(message)}")
-}
+fn complain(exit_code: u8, message: Str) -> u8 { io.report(exit_code, complaint(message)) }
+
+fn complaint(message: Str) -> LogLine { "neartop: {system.unquoted_line(message)}" }

@@ -776,6 +776,133 @@ test "a series of loads with marks, negative readings and repeated rows" with sc
   })
 }
 
+// `named` has the messages for the rows that are skipped.
+fn expect_skips(command: Str, input: Str, named: [Str], count: Str) {
+  stderr = named.map(message => "neartop: {message}\n").join("") + "{count}\n"
+  expect run_command("{command} --skip-bad", input: input) == CommandResult { stderr }
+}
+
+const not_a_number = "isn't a number of up to 12 digits and 6 decimal places"
+const not_a_week = "isn't an ISO week, such as 2026-W05"
+
+test "a series of loads that skip their bad rows" with scenarios {
+  first = """
+    Ayr,2026-W01,0
+    Bude,2026-W01,2
+    Cork,2026-W01,4.5
+
+    Ayr,2026-W02,1
+    Bude,2026-W02,7
+    Cork,2026-W02,3
+    Cork,2026-W02,3.0
+    """
+
+  late = """
+    Ayr,2026-W01,9O
+    Ayr,2026-W03,6
+    Bude,2026-W03,-999
+    ,2026-W03,0
+    Cork,2026-W03,8
+    Eden,2025-W53,0
+    Dale,2026-W03,7
+    Bude,2026-W02,0.5
+    Cork,2026-W01,
+    """
+
+  scenarios.run(main, autostart: false, () => {
+    expect_output("init db --cutoffs 1,3", "")
+    expect_skips("load db", header + first, [], "skipped 0 of 7 rows")
+    write_file("late.csv", header + late)
+    named = [
+      "line 2: \"9O\" {not_a_number}",
+      "line 4: \"-999\" is below zero; use --missing if it marks a week with no reading, "
+        + "or --allow-negative if it's a reading",
+      "line 5: the station has no name",
+      "line 7: \"2025-W53\" {not_a_week}",
+    ]
+
+    expect_skips("load db late.csv", "", named, "skipped 4 of 9 rows")
+    expect_error("stretches db Eden", 1, "there's no station \"Eden\"")
+    expect_skips(
+      "load db --missing NA --allow-negative",
+      header + "Dale,2026-W04,T\nAyr,2026-W03,NA\nBude,2026-W04,-1\nCork,2026-W04,1.1234567\n",
+      ["line 2: \"T\" {not_a_number}", "line 5: \"1.1234567\" {not_a_number}"],
+      "skipped 2 of 4 rows",
+    )
+
+    ragged = header + "Cork,2026-W01,0\nAyr,2026-W04,T\nDale,2026-W04,1,5\n"
+    refusal = run_command("load db --skip-bad", input: ragged)
+    expect refusal.exit_code == 1 and refusal.stderr.contains("cells")
+    expect_skips(
+      "load db",
+      header + "Ayr,2026-W02,none\nBude,2026-W4,\n",
+      ["line 2: \"none\" {not_a_number}", "line 3: \"2026-W4\" {not_a_week}"],
+      "skipped 2 of 2 rows",
+    )
+
+    stdout = """
+      station,count,weeks
+      Ayr,2,2026-W01..2026-W02
+      Bude,3,2026-W01..2026-W02 2026-W04
+      Cork,1,2026-W03
+      Dale,1,2026-W03
+
+      """
+
+    expect_output("ask db --top 2 {in_january} --at-least 1", stdout)
+  })
+}
+
+test "a skipped row gets the very line that refuses it in the next load" with scenarios {
+  row = each(
+    ",,",
+    "Elgin,2026-W54,",
+    "Ayr,2026-W01,-1",
+    "\"Elgin,\nEast\",2026-W01,\"1\n\u{1b}[2Jé\"",
+    "Ayr,2026-W01,{"9".repeat(2000)}",
+  )
+
+  with_january(() => {
+    before = files_of("db")
+    input = "{header}\n{row}\n"
+    found = run_command("load db --skip-bad", input: input)
+    refusal = run_command("load db", input: input)
+    expect refusal.exit_code == 1 and refusal.stderr.starts_with("neartop: line 3: ")
+    expect found == CommandResult { stderr: "{refusal.stderr}skipped 1 of 1 rows\n" }
+    expect files_of("db") == before
+  })
+}
+
+test "trouble with the file's form is never skipped, and gets no count" with scenarios {
+  rows = "Ayr,2026-W05,1\nAyr,2026-W06,T\n"
+  (start, end, message) = each<(Text, List<u8>, Text)>(
+    ("", "".bytes, "no column \"station\""),
+    ("station,week,amount\n", rows.bytes, "no column \"value\""),
+    ("station,week,value,week\n", ",,,\n".bytes, "repeats the column"),
+    ("{header}{rows}", "Bude,2026-W05\n".bytes, "cells"),
+    ("{header}{rows}", ",2026-W05,1,5\n".bytes, "cells"),
+    ("{header}{rows}", "\"Bude,2026-W05,1\n".bytes, "quote"),
+    ("{header}{rows}", "Bu\"de,2026-W05,1\n".bytes, "quote"),
+    ("{header}{rows}", [0xff, ',', ',', '\n'], "UTF-8"),
+  )
+
+  with_january(() => {
+    before = files_of("db")
+    write_file("broken.csv", concat([start, end]))
+    found = run_command("load db broken.csv --skip-bad")
+    expect found.exit_code == 1 and found.stdout.is_empty()
+    expect found.stderr.lines().size == 1 and found.stderr.contains(message)
+    expect files_of("db") == before
+  })
+}
+
+test "a header alone is counted, and a load that isn't kept is not" with scenarios {
+  with_january(() => {
+    expect_skips("load db", header, [], "skipped 0 of 0 rows")
+    expect_error("load none late.csv --skip-bad", 1, "that folder has no store; make one with init")
+  })
+}
+
 // The names are in byte order. Some differ only in case, or begin with another, or need quotes.
 const stations: List<Text> = ["Ayr", "Ayr, North", "Bude", "ayr", "Étain"]
 

@@ -23,3 +23,14 @@ done
 for job in $jobs; do wait "$job"; done
 "$PROGRAM" rank db 2026-W02 | tail -n 1 | grep -qx '20,S20,20'
 "$PROGRAM" check db > /dev/null
+
+# If a skipped row can't be named, nothing is loaded.
+printf 'station,week,value\nAyr,2026-W03,1\nBude,2026-W03,T\n' > slip.csv
+status=0
+"$PROGRAM" load db slip.csv --skip-bad 2> /dev/full || status=$?
+test "$status" = 3
+"$PROGRAM" rank db 2026-W03 > out
+echo 'rank,station,value' | diff - out
+"$PROGRAM" load db slip.csv --skip-bad 2> told
+tail -n 1 told | grep -qx 'skipped 1 of 2 rows'
+"$PROGRAM" rank db 2026-W03 | grep -qx '1,Ayr,1'
