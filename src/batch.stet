@@ -3,6 +3,7 @@ import csv
 import system
 import ./calendar
 import ./calendar { Week }
+import ./sieve { Held, Sieve, Skipped }
 import ./values { Notation, Value }
 
 // `station` is a position in the batch's own names. A row with no value withdraws a reading.
@@ -19,10 +20,13 @@ pub BadInput is Shown {
   fn text(self) -> Text { "line {@line}: {@message}" }
 }
 
-// The rows that a load left out, in the file's order, and how many rows it had in all.
-pub data Skipped { rows: List<BadInput> = [], out_of: Int = 0 }
-
 pub data Disagreement { station: Text, week: Week }
+
+pub Disagreement is Shown {
+  fn text(self) -> Text {
+    "the rows for \"{@station}\" in {calendar.name(@week)} disagree"
+  }
+}
 
 // Whether all the rows of each station have the same number, or all have none.
 pub spec fn rows_agree(rows: [Row]) -> Bool {
@@ -79,7 +83,7 @@ pub unique type Parser {
   lines: csv.LineReader,
   positions: Map<Text, Size> = Map(),
   weeks: Map<Week, List<Row>> = Map(),
-  skipped: Skipped?,  // This is none if a bad row refuses the load.
+  skipping: Sieve?,  // If bad rows are skipped, the rows go here and not to `weeks`.
 }
 
 pub fn Parser.new(take notation: Notation, skips_bad: Bool = false) -> Parser {
@@ -89,8 +93,8 @@ pub fn Parser.new(take notation: Notation, skips_bad: Bool = false) -> Parser {
     max_row_bytes: system.no_limit,
   }
 
-  skipped = if skips_bad { some(Skipped {}) } else { none }
-  Parser { notation, lines: csv.named_line_reader_with(options), skipped }
+  skipping = if skips_bad { some(Sieve.new()) } else { none }
+  Parser { notation, lines: csv.named_line_reader_with(options), skipping }
 }
 
 // `line` includes its line ending.
@@ -106,7 +110,10 @@ pub fn Parser.finish(take self) -> (Batch, Skipped?) {
     }
   }
 
-  (Batch.new(@positions.keys(), take @weeks), take @skipped)
+  names = @positions.keys()
+  held = take @skipping else return (Batch.new(names, take @weeks), none)
+  (kept, skipped) = held.finish(names)
+  (kept, skipped)
 }
 
 fn Parser.handle(edit self, result: csv.LineResult) {
@@ -118,19 +125,23 @@ fn Parser.handle(edit self, result: csv.LineResult) {
 }
 
 fn Parser.add_row(edit self) {
+  line = @lines.line
+
   // A missing column is the header's fault, so it's never skipped.
   (name, week_text, value_text) =
     (cell(@lines, "station"), cell(@lines, "week"), cell(@lines, "value"))
-  if edit @skipped is some(skipped) { skipped.out_of += 1 }
-  (week, value) = read_row(@notation, @lines.line, name, week_text, value_text) catch bad {
-    edit skipped = @skipped else fail bad
-    skipped.rows.push(bad)
-    return
+  (week, value) = read_row(@notation, line, name, week_text, value_text) catch bad {
+    edit skipping = @skipping else fail bad
+    return skipping.skip(bad)
   }
 
   next_position = @positions.size
   station = @positions.get_or_insert(name, next_position)
-  @weeks.get_or_insert(week, []).push(Row { station, value })
+  if edit @skipping is some(skipping) {
+    skipping.hold(week, Held { line, station, value })
+  } else {
+    @weeks.get_or_insert(week, []).push(Row { station, value })
+  }
 }
 
 // Fails if the row is bad in itself, whatever the other rows say.

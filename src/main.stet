@@ -14,6 +14,7 @@ import ./report
 import ./report { Layout }
 import ./season { Season, Years }
 import ./settings { Order, Settings }
+import ./sieve { Skipped }
 import ./store
 import ./threshold { Threshold, YearsToWin }
 import ./values { Marks, Notation }
@@ -142,7 +143,7 @@ fn Ask.periods(self) -> List<Period> {
 fn usage(message: LogLine) -> cli.Error { cli.invalid("neartop", message) }
 
 // Reads standard input if there's no file.
-fn read_batch(file: cli.File?, options: Load) -> (batch.Batch, batch.Skipped?) {
+fn read_batch(file: cli.File?, options: Load) -> (batch.Batch, Skipped?) {
   marks = options.missing.flat_map(it => it.named)
   notation = Notation { marks, allows_negative: options.allow_negative }
   var input = io.reader_or_stdin(file?.path())
@@ -160,8 +161,7 @@ fn main() -> u8 {
     return match e {
       cli.Error(error) => cli.report(error)
       batch.BadInput(bad) => complain(refused, bad.text())
-      batch.Disagreement(rows) =>
-        complain(refused, "the rows for \"{rows.station}\" in {calendar.name(rows.week)} disagree")
+      batch.Disagreement(rows) => complain(refused, rows.text())
       database.AlreadyMade(_) => complain(refused, "that folder has a store already")
       report.UnknownStation(unknown) => complain(refused, "there's no station \"{unknown.name}\"")
       store.Problem(:no_store) => complain(refused, "that folder has no store; make one with init")

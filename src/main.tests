@@ -903,6 +903,54 @@ test "a header alone is counted, and a load that isn't kept is not" with scenari
   })
 }
 
+test "rows that disagree are all skipped, whichever comes first" with scenarios {
+  (a, b, c) = each(("40", "0", "40"), ("0", "40", "40"), ("40", "40", "0"), ("", "0", "NA"))
+  rows = "Ayr,2026-W02,{a}\nFife,2026-W05,1\nAyr,2026-W02,{b}\n,2026-W02,1\nBude,2026-W02,9\n"
+    + "Fife,2026-W05,2\nAyr,2026-W02,{c}\n"
+
+  named = [
+    "line 2: the rows for \"Ayr\" in 2026-W02 disagree",
+    "line 3: the rows for \"Fife\" in 2026-W05 disagree",
+    "line 4: the rows for \"Ayr\" in 2026-W02 disagree",
+    "line 5: the station has no name",
+    "line 7: the rows for \"Fife\" in 2026-W05 disagree",
+    "line 8: the rows for \"Ayr\" in 2026-W02 disagree",
+  ]
+
+  with_january(() => {
+    expect_skips("load db --missing NA", header + rows, named, "skipped 6 of 7 rows")
+    expect_output("rank db 2026-W02", "rank,station,value\n1,Ayr,1\n2,Cork,3\n3,Deal,4\n4,Bude,9\n")
+    expect_error("stretches db Fife", 1, "there's no station \"Fife\"")
+  })
+}
+
+test "a row that's bad in itself disagrees with no other" with scenarios {
+  (rows, line) = each(("Ayr,2026-W05,T\nAyr,2026-W05,3", 2), ("Ayr,2026-W05,3\nAyr,2026-W05,T", 3))
+  with_january(() => {
+    named = ["line {line}: \"T\" {not_a_number}"]
+    expect_skips("load db", header + rows, named, "skipped 1 of 2 rows")
+    expect_output("rank db 2026-W05", "rank,station,value\n1,Ayr,3\n")
+  })
+}
+
+test "a station becomes known at its first row that's kept" with scenarios {
+  kept = "Fife,2026-W06,1\nGala,2026-W05,1\nElgin,2026-W06,1\nFife,2026-W05,1\n"
+  with_january(() => {
+    input = header + "Elgin,2026-W05,1\nElgin,2026-W05,2\nAyr,2026-W01,1\nAyr,2026-W01,\n" + kept
+    found = run_command("load db --skip-bad", input: input)
+    expect found.exit_code == 0 and found.stderr.ends_with("\nskipped 4 of 8 rows\n")
+    expect_files_of_plain_load(header + kept)
+  })
+}
+
+// Expects db to have the very files of a store that took January's readings, and then `input`.
+fn expect_files_of_plain_load(input: Str) {
+  expect_output("init plain --cutoffs 1,3", "")
+  expect_output("load plain january.csv", "")
+  expect_output("load plain --missing NA", "", input)
+  expect files_of("db") == files_of("plain")
+}
+
 // The names are in byte order. Some differ only in case, or begin with another, or need quotes.
 const stations: List<Text> = ["Ayr", "Ayr, North", "Bude", "ayr", "Étain"]
 
