@@ -37,6 +37,7 @@ fn with_january(scene: fn()) {
     ("january.csv", january.bytes),
     ("late.csv", "station,week,value\nElgin,2026-W02,0\nAyr,2026-W03,\n".bytes),
     ("other.csv", "station,week,value\nFife,2026-W02,0.5\nElgin,2026-W02,9\n".bytes),
+    ("slip.csv", "station,week,value\nElgin,2026-W02,0\nBude,2026-W02,T\nAyr,2026-W03,\n".bytes),
   ]
 
   scenarios.run(main, autostart: false, files: files, () => {
@@ -949,6 +950,89 @@ fn expect_files_of_plain_load(input: Str) {
   expect_output("load plain january.csv", "")
   expect_output("load plain --missing NA", "", input)
   expect files_of("db") == files_of("plain")
+}
+
+type Slip = no_name | bad_week | bad_value
+
+// A row that may be bad in itself, and may follow a blank line.
+data Doubtful { row: Repeat, slip: Slip?, follows_blank: Bool }
+type DoubtfulRows = List<Doubtful> where it.size <= 10
+
+fn Doubtful.text(self) -> Text {
+  line = match @slip {
+    none => @row.line()
+    some(:no_name) => " ,{@row.week()},1\n"
+    some(:bad_week) => "{@row.station()},2026-W54,\n"
+    some(:bad_value) => "{@row.station()},{@row.week()},T\n"
+  }
+
+  if @follows_blank { "\n{line}" } else { line }
+}
+
+// Why the row is skipped from a load of `rows`, or none if it's kept.
+fn Doubtful.fault(self, rows: [Doubtful]) -> Text? {
+  (station, week) = (@row.station(), @row.week())
+  is_disputed = rows.any(other => {
+    other.slip is none
+      and other.row.station() == station
+      and other.row.week() == week
+      and other.row.amount != @row.amount
+  })
+
+  match @slip {
+    some(:no_name) => "the station has no name"
+    some(:bad_week) => "\"2026-W54\" {not_a_week}"
+    some(:bad_value) => "\"T\" {not_a_number}"
+    none if is_disputed => "the rows for \"{station}\" in {week} disagree"
+    none => none
+  }
+}
+
+// Loads the rows with --skip-bad, checks what's said of them, and returns a file of the others.
+fn load_doubtful(store: Str, rows: [Doubtful]) -> Text {
+  var input = copy header, kept = copy header, named = List<Text>()
+  for row in rows {
+    input.add(row.text())
+    match row.fault(rows) {
+      some(message) => named.push("line {input.count("\n")}: {message}")
+      none => kept.add(row.text())
+    }
+  }
+
+  count = "skipped {named.size} of {rows.size} rows"
+  expect_skips("load {store} --missing NA", input, named, count)
+  kept
+}
+
+test "in any order, each skipped row is named, and leaves no trace in the files" (
+  rows: DoubtfulRows,
+) with scenarios {
+  set_time_limit(120s)
+  with_january(() => {
+    expect_files_of_plain_load(load_doubtful("db", rows))
+    expect_output("init shuffled --cutoffs 1,3", "")
+    expect_output("load shuffled january.csv", "")
+    _ = load_doubtful("shuffled", rows.sorted_by(it => it.row.place))
+    for (command, rest) in [
+      ("rank", "2026-W01"),
+      ("rank", "2026-W02"),
+      ("stretches", "Elgin"),
+      ("ask", "--top 2 {in_january} --at-least 1"),
+    ] {
+      expect run_command("{command} db {rest}") == run_command("{command} shuffled {rest}")
+    }
+  })
+}
+
+test "a load that skips is kept whole or not at all, through faults or beside another"
+    with scenarios {
+  set_time_limit(120s)
+  command = "load db slip.csv --skip-bad"
+  rival = each(none, some("load db other.csv"))
+  with_january(() => match rival {
+    none => check_all_or_nothing(command, reads: reads)
+    some(other) => check_concurrent(command, other, reads: reads)
+  })
 }
 
 // The names are in byte order. Some differ only in case, or begin with another, or need quotes.

@@ -2,6 +2,7 @@
 """Compares the built program, $PROGRAM, with ranking every week afresh, on a million readings."""
 import bisect
 import datetime
+import filecmp
 import os
 import random
 import subprocess
@@ -103,6 +104,35 @@ def compare_all():
     run("check", "db")
 
 
+def compare_skipping():
+    """Skips the bad ones of a million rows, and compares that with a plain load of the others."""
+    rows = [(name, week, random.randrange(300)) for week in week_names for name in wetness]
+    disputed = {(name, week) for name, week, _ in random.sample(rows, 20_000)}
+    rows += [(name, week, "") for name, week in sorted(disputed)]
+    rows += [(name, week, "T") for name, week, _ in random.sample(rows, 20_000)]
+    random.shuffle(rows)
+    lines, kept, told = ["station,week,value"], ["station,week,value"], []
+    for name, week, value in rows:
+        lines.append(f"{name},{week},{value}")
+        if value == "T":
+            why = '"T" isn\'t a number of up to 12 digits and 6 decimal places'
+        elif (name, week) in disputed:
+            why = f'the rows for "{name}" in {week} disagree'
+        else:
+            kept.append(lines[-1])
+            continue
+        told.append(f"neartop: line {len(lines)}: {why}")
+    run("init", "skipping")
+    command = [os.environ["PROGRAM"], "load", "skipping", "--skip-bad"]
+    found = subprocess.run(command, input="\n".join(lines), text=True, capture_output=True, check=True)
+    assert found.stdout == ""
+    assert found.stderr.splitlines() == [*told, f"skipped 60000 of {len(rows)} rows"]
+    run("init", "plain")
+    run("load", "plain", stdin="\n".join(kept))
+    for name in ["manifest", "blocks.0"]:
+        assert filecmp.cmp(f"skipping/{name}", f"plain/{name}", shallow=False), f"{name} differs"
+
+
 run("init", "db")
 load((station, week) for week in range(WEEKS) for station in wetness)
 compare_all()
@@ -111,3 +141,5 @@ stations = list(wetness)
 for _ in range(4):
     load((random.choice(stations), random.randrange(WEEKS)) for _ in range(20_000))
 compare_all()
+
+compare_skipping()
