@@ -38,7 +38,9 @@ pub spec fn rows_agree(rows: [Row]) -> Bool {
 pub fn Batch.new(take names: List<Text>, take weeks: Map<Week, List<Row>>) -> Batch {
   proved require names.all_distinct(name => name)
   claim succeeds == every _, rows in old weeks { rows_agree(rows) }
-  claim if succeeds { result.names == old names and result.weeks == old weeks }
+  claim if succeeds {
+    result.names == old names and identical(result.weeks, old weeks)
+  }
 
   var latest = List.filled(names.size, Size(0))
   for week, rows in weeks {

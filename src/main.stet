@@ -87,6 +87,11 @@ fn run(command: Command) {
 
 // Skipped rows are named first, so that no crash can leave a load kept and its skips untold.
 fn load(folder: Path, file: cli.File?, options: Load) {
+  claim before database.load(_, _) {
+    last read_batch returned (_, left_out)
+      and every bad in left_out?.rows else [] { name_skipped(bad) returned _ }
+  }
+
   (rows, skipping) = read_batch(file, options)
   skipped = skipping else return database.load(folder, rows)
   for bad in skipped.rows { name_skipped(bad) }
@@ -96,6 +101,8 @@ fn load(folder: Path, file: cli.File?, options: Load) {
 
 // Unlike `complain`, this fails if the line can't be written.
 fn name_skipped(bad: batch.BadInput) {
+  claim if succeeds { Stderr.write returned :done }
+
   if Stderr.write("{complaint(bad.text())}\n") is :failed(reason) {
     fail io.error("standard error", reason)
   }
