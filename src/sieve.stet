@@ -157,7 +157,9 @@ fn batch_of(names: [Text], take weeks: Map<Week, List<Held>>) -> Batch {
     positions[station] = at
   }
 
-  for at, (week, rows) in weeks.into_list() {
+  // Taking the weeks frees each as it's done, so that the rows aren't in memory twice.
+  entries = weeks.into_list()
+  for at, (week, rows) in take entries {
     invariant every done in (old weeks).entry_list()[..at] {
       done.value.is_empty() or renumbered.has(done.key)
     }
