@@ -1,7 +1,8 @@
 // These tests run the real main on a simulated machine.
+import io
 import server/scenarios {
-  CommandResult, check_all_or_nothing, check_concurrent, read_file_bytes, remove_file, run_command,
-  start_command, write_file,
+  CommandResult, check_all_or_nothing, check_concurrent, main_host, read_file_bytes, remove_file,
+  run_command, start_command, write_file,
 }
 import ./calendar
 
@@ -730,6 +731,34 @@ test "two commands at once act as if one ran after the other" with scenarios {
 test "a store that's being made doesn't look damaged" with scenarios {
   (first, second) = each(("check new", "init new"), ("init new", "check new"))
   with_january(() => check_concurrent(first, second, reads: ["check new"]))
+}
+
+// Makes a store that's unlike January's.
+fn make_new_store() {
+  expect_output("init new", "")
+  expect_output("load new", "", input: header + "Ayr,2026-W01,1")
+}
+
+fn swap_in_new_store() {
+  main_host().run_function(() => {
+    io.rename("db", "old")
+    io.rename("new", "db")
+  })
+}
+
+test "a load that's still reading its rows stays with the store that it began in" with scenarios {
+  with_january(() => {
+    make_new_store()
+    process = start_command("load db")
+    process.type_text(header)
+    scenarios.wait(1s)
+    swap_in_new_store()
+    process.type_text("Bude,2026-W05,2\n")
+    process.close_input()
+    expect process.wait_for_exit(1m) == 0
+    expect_output("rank db 2026-W05", "rank,station,value\n")
+    expect_output("rank old 2026-W05", "rank,station,value\n1,Bude,2\n")
+  })
 }
 
 test "a series of loads with marks, negative readings and repeated rows" with scenarios {

@@ -50,6 +50,20 @@ test "a snapshot doesn't see later changes" {
   expect snapshot.text(:settings) == "old"
 }
 
+test "a change finishes in the store that it began in, though another has taken its name" {
+  create("new")
+  change("new", (edit transaction) => transaction.put(:settings, Note { text: "the other's" }))
+  create("db")
+  change("db", (edit transaction) => {
+    io.rename("db", "old")
+    io.rename("new", "db")
+    transaction.put(:settings, Note { text: "changed" })
+  })
+
+  expect read(:settings) == "the other's"
+  expect open("old").text(:settings) == "changed"
+}
+
 test "any damaged or missing byte is reported" {
   create("db")
   write(:settings, "some text")
