@@ -1,5 +1,7 @@
 // These tests run the real main on a simulated machine.
+import file_details
 import io
+import sim
 import server/scenarios {
   CommandResult, check_all_or_nothing, check_concurrent, main_host, read_file_bytes, remove_file,
   run_command, start_command, write_file,
@@ -758,6 +760,96 @@ test "a load that's still reading its rows stays with the store that it began in
     expect process.wait_for_exit(1m) == 0
     expect_output("rank db 2026-W05", "rank,station,value\n")
     expect_output("rank old 2026-W05", "rank,station,value\n1,Bude,2\n")
+  })
+}
+
+// Runs `command`, and `meanwhile` just before its file operation number `at`. Returns none if it
+// has fewer operations.
+fn run_interrupted(command: Str, at: Int, meanwhile: concurrent fn()) -> CommandResult? {
+  (found, paused) =
+    sim.pause_at_file_operation(at, 1m, () => run_command(command), _ => meanwhile())
+  if at == last_operation { expect paused is none }  // So no operation was left out.
+  paused.map(_ => found)
+}
+
+const last_operation = 120
+
+// Every name in the folder, with its bytes.
+fn all_files_of(folder: Path) -> List<(Text, List<u8>)> {
+  main_host().run_function(() => {
+    io.list_names(folder).map(name => (name, io.read("{folder}/{name}")))
+  })
+}
+
+// What the store says to each of `reads`.
+fn answers_of(store: Str) -> List<CommandResult> {
+  reads.map(command => run_command(command.replace(" db", " {store}")))
+}
+
+// Ways to put the store new in the place of db. Unless it's removed, that's then called old.
+type Swap = moved | relinked | removed
+
+fn Swap.prepare(self) {
+  make_new_store()
+  if self is not :relinked { return }
+  main_host().run_function(() => {
+    io.rename("db", "old")
+    file_details.make_symlink("old", "db")
+  })
+}
+
+fn Swap.make(self) {
+  main_host().run_function(() => {
+    match self {
+      :moved => io.rename("db", "old")
+      :relinked => io.remove("db")
+      :removed => io.remove_tree("db")
+    }
+
+    if self is :relinked { file_details.make_symlink("new", "db") } else { io.rename("new", "db") }
+  })
+}
+
+// A command has begun once it has made its first file operation.
+test "wherever a store is swapped in, a change leaves it alone and stays with its own"
+    with scenarios {
+  set_time_limit(120s)
+  (change, swap, at) = (each(Change.all), each(Swap.all), each(2..=last_operation))
+  var changed = List<CommandResult>()
+  with_store_for(change, () => {
+    expect_output(change.command, "")
+    changed = answers_of("db")
+  })
+
+  with_store_for(change, () => {
+    swap.prepare()
+    other = all_files_of("new")
+    found = run_interrupted(change.command, at, () => swap.make()) else return
+    expect all_files_of("db") == other
+    if swap is :removed {
+      expect found.exit_code is 0 | 3  // It may have been kept before its store was removed.
+    } else {
+      expect found == CommandResult {} and answers_of("old") == changed
+    }
+  })
+}
+
+test "a load fails if a store is swapped in and its own is removed" with scenarios {
+  with_january(() => {
+    make_new_store()
+    found = run_interrupted("load db late.csv", 5, () => Swap.removed.make())
+    expect found?.exit_code == 3
+  })
+}
+
+test "wherever a store is swapped in, a question is answered from its own" with scenarios {
+  set_time_limit(120s)
+  (swap, at) = (each(Swap.moved, Swap.relinked), each(2..=last_operation))
+  with_january(() => {
+    swap.prepare()
+    right = run_command("rank db 2026-W01")
+    found = run_interrupted("rank db 2026-W01", at, () => swap.make()) else return
+    expect found == right
   })
 }
 
