@@ -26,6 +26,7 @@
 12. A week outside the seasons never counts, and is never reranked.
 13. With `--skip-bad`, the store ends up just as if the skipped rows hadn't been in the file.
 14. No row is skipped without my being told.
+15. A change to one store never alters what another store answers.
 
 ## Other rules
 The owner has settled the first five.
@@ -49,7 +50,7 @@ The owner has settled the first five.
   station and week is loaded.
 - Skipped rows are named in the file's order, each once, by the line on which it starts. That goes for
   rows that disagree too, whose message has no line when it refuses a load.
-- Skipped rows are named after the whole file has been read and before the store is opened. If they
+- Skipped rows are named after the whole file has been read and before the store is changed. If they
   can't be written to standard error, nothing is loaded. The count comes only once the load is kept.
 - The count always says `rows`, as in `skipped 1 of 1 rows`. Rows that agree are each counted.
 - Spaces around a mark are dropped, and an empty mark is a bad command line. If `--missing` is given
@@ -63,6 +64,11 @@ The owner has settled the first five.
 - Stations are decided in the order in which they became known. So the order of rows can change how
   many weeks `--explain` says were reranked, though never the answer.
 - Changes wait for each other. A question never waits, and sees the last finished change.
+- A command stays with the folder that its path named when it started, wherever that's moved. For a
+  load, that's before it reads any row. If there's no store then, it looks again after the last row.
+  A change whose store is removed exits with 3.
+- A store's path may be a symbolic link, but its own files may not. Even a question needs permission
+  to list the folder.
 - In a store's folder, `manifest` and `blocks.0` up to one past the current `blocks.N` are the
   store's, to replace or remove. N grows by at most one with each change. Other files are left alone.
 - A store's files keep their permissions and group through every change.

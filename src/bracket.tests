@@ -25,7 +25,7 @@ fn store_of(history: [Standing]) -> Snapshot {
   }
 
   database.init("db", Settings { order: :lowest, cutoffs: [any_rank] })
-  database.load("db", Batch.new(["Ayr"], weeks))
+  database.load(store.get("db"), Batch.new(["Ayr"], weeks))
   store.open("db")
 }
 

@@ -11,7 +11,7 @@ import ./page { Page, Span }
 import ./ranking { Ranking, Revision, StationId }
 import ./settings { Order, Settings }
 import ./store
-import ./store { Snapshot, Transaction }
+import ./store { Snapshot, Store, Transaction }
 import ./stretches { Stretches }
 
 // A station's id is its position here, so names are only ever added at the end.
@@ -93,8 +93,7 @@ pub fn read_stretches(
 }
 
 pub fn init(folder: Path, settings: Settings) {
-  store.create(folder)
-  store.change(folder, (edit transaction) => {
+  store.create(folder).change((edit transaction) => {
     if transaction.view.get<Settings>(:settings) is not none { fail AlreadyMade {} }
     write_settings(edit transaction, settings)
   })
@@ -102,11 +101,8 @@ pub fn init(folder: Path, settings: Settings) {
 
 // Replaces all the stretches with those of `cutoffs`, worked out from the readings.
 pub fn reindex(folder: Path, cutoffs: List<Cutoff>) {
-  store.change(
-    folder,
-    (edit transaction) => rebuild(edit transaction, cutoffs),
-    replaces_pages: true,
-  )
+  store.get(folder)
+    .change((edit transaction) => rebuild(edit transaction, cutoffs), replaces_pages: true)
 }
 
 fn rebuild(edit transaction: Transaction, cutoffs: List<Cutoff>) {

@@ -8,7 +8,7 @@ with Fs, Disk, FileInfo, FileControl = FakeDisk.new()
 fn load_one_reading(value: Value?, week: Week = 0) {
   var weeks = Map<Week, List<Row>>()
   weeks[week] = [Row { station: 0, value }]
-  load("db", Batch.new(["Ayr"], weeks))
+  load(store.get("db"), Batch.new(["Ayr"], weeks))
 }
 
 fn make_store() {
@@ -20,7 +20,7 @@ test "check finds stretches that don't match the readings, and reindex mends the
   make_store()
   load_one_reading(7, week: 200)
   lost: store.Key = each(:readings(0), :page(1, 0), :readings(200), :page(any_rank, 3))
-  store.change("db", (edit transaction) => transaction.remove(lost))
+  store.get("db").change((edit transaction) => transaction.remove(lost))
   expect check(store.open("db")) fails store.Problem.damaged(_)
   reindex("db", [1, any_rank])
   expect check(store.open("db")).stations == 1

@@ -2,8 +2,8 @@
 part of database
 
 // Adds, replaces and withdraws readings, of any weeks, and repairs the stretches to match.
-pub fn load(folder: Path, batch: Batch) {
-  store.change(folder, (edit transaction) => apply(edit transaction, batch))
+pub fn load(target: Store, batch: Batch) {
+  target.change((edit transaction) => apply(edit transaction, batch))
 }
 
 // Whether `after` has the rankings that have been written so far.

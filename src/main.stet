@@ -92,11 +92,14 @@ fn load(folder: Path, file: cli.File?, options: Load) {
       and every bad in left_out?.rows else [] { name_skipped(bad) returned _ }
   }
 
+  // The store is found first, since another may take its place while the rows are read.
+  found = store.find(folder)
   (rows, skipping) = read_batch(file, options)
-  skipped = skipping else return database.load(folder, rows)
-  for bad in skipped.rows { name_skipped(bad) }
-  database.load(folder, rows)
-  io.print_error("skipped {skipped.rows.size} of {skipped.out_of} rows")
+  for bad in skipping?.rows else [] { name_skipped(bad) }
+  database.load(found else store.get(folder), rows)
+  if skipping is some(skipped) {
+    io.print_error("skipped {skipped.rows.size} of {skipped.out_of} rows")
+  }
 }
 
 // Unlike `complain`, this fails if the line can't be written.

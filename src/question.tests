@@ -39,7 +39,7 @@ fn load(entries: [Entry]) {
     weeks.get_or_insert(entry.week, []).push(Row { station: entry.station, value })
   }
 
-  database.load("db", Batch.new(names, weeks))
+  database.load(store.get("db"), Batch.new(names, weeks))
 }
 
 fn init(order: Order, chosen: [Top]) {

@@ -4,9 +4,13 @@
 // manifest says where each current block is, and holds its checksum. A change takes effect when the
 // manifest is replaced, so a crash before that leaves only a tail that the next change cuts off.
 // When most of blocks.N is out of date, a change copies the rest to blocks.N+1.
+//
+// A path may come to name another store at any time. So it's only used to open the folder, and the
+// files are reached through that.
 import bytes { Bytes }
 import crc
 import io
+import io { Folder }
 import ./calendar
 import ./calendar { Week }
 import ./page { Span }
@@ -35,6 +39,9 @@ data Manifest { generation: Size = 0, end: Size = 0, extents: Map<Key, Extent> =
 
 Manifest is Bytes { is_saved = true }
 
+// A store that may be changed. It's the same one, whatever becomes of its path.
+pub type Store { folder: Folder }
+
 // The store as it was when it was opened. Later changes don't show in it.
 pub type Snapshot { manifest: Manifest, file: io.File }
 
@@ -42,13 +49,15 @@ pub type Snapshot { manifest: Manifest, file: io.File }
 pub type Transaction { pub readonly view: Snapshot }
 
 // It takes no lock, since committed bytes are never overwritten.
-pub fn open(folder: Path) -> Snapshot {
+pub fn open(path: Path) -> Snapshot {
+  folder = Folder.open_to_read(path) catch io.Error { reason: :missing, .. } {
+    fail Problem.no_store
+  }
+
   loop {
     manifest = read_manifest(folder) else fail Problem.no_store
     if manifest.end == 0 { fail Problem.no_store }
-    file = io.open(
-      blocks_path(folder, manifest.generation)
-    ) catch io.Error { reason: :missing, .. } {
+    file = folder.open(blocks_name(manifest.generation)) catch io.Error { reason: :missing, .. } {
       // A change may have moved the blocks since the manifest was read.
       if read_manifest(folder)?.generation != manifest.generation { continue }
       fail Problem.damaged("the file of blocks")
@@ -86,30 +95,41 @@ fn Snapshot.append(edit self, key: Key, block: [u8], checksum: u32) {
 }
 
 // Makes an empty store, unless there's one already.
-pub fn create(folder: Path) {
-  io.make_folders(folder)
-  _lock = io.lock("{folder}/")
+pub fn create(path: Path) -> Store {
+  io.make_folders(path)
+  folder = Folder.open_to_edit(path)
+  _lock = folder.lock()
   if read_manifest(folder) is none { save_manifest(folder, Manifest {}) }
+  Store { folder }
 }
+
+// Returns none if there's no store, not even a damaged one.
+pub fn find(path: Path) -> Store? {
+  folder = Folder.open_to_edit(path) catch io.Error { reason: :missing, .. } { return none }
+  if has_blocks(folder) or folder.exists("manifest") { Store { folder } } else { none }
+}
+
+pub fn get(path: Path) -> Store { find(path) else fail Problem.no_store }
 
 // Commits all that `work` writes, or nothing if it fails. Changes take turns.
 // It refuses a file that has lost blocks off its end, unless they're pages and `replaces_pages`.
-pub fn change<E>(folder: Path, work: fn(edit Transaction) fails E, replaces_pages: Bool = false) {
-  _lock = io.lock("{folder}/") catch io.Error { reason: :missing, .. } { fail Problem.no_store }
-  var transaction = begin(folder, replaces_pages)
+pub fn Store.change<E>(self, work: fn(edit Transaction) fails E, replaces_pages: Bool = false) {
+  _lock = @folder.lock()
+  var transaction = begin(@folder, replaces_pages)
   work(edit transaction)
-  commit(folder, take transaction.view)
+  commit(@folder, take transaction.view)
 }
 
-fn begin(folder: Path, replaces_pages: Bool) -> Transaction {
+fn begin(folder: Folder, replaces_pages: Bool) -> Transaction {
   // The blocks that the manifest names are never removed.
-  claim never uses io.remove except [remove_blocks]
+  claim never uses io.remove
+  claim never uses Folder.remove except [remove_blocks]
   claim before remove_blocks(_, generation, _) {
     last read_manifest returned some(current) and generation != current.generation
   }
 
-  manifest = read_manifest(folder) else fail Problem.no_store
-  file = io.open_to_write(blocks_path(folder, manifest.generation), create: manifest.end == 0)
+  manifest = read_manifest(folder) else fail folder.error("manifest", :missing)
+  file = folder.open_to_write(blocks_name(manifest.generation), create: manifest.end == 0)
   file_size = file.size()
   for key, extent in manifest.extents {
     if replaces_pages and key is :page(_, _) { continue }
@@ -129,7 +149,7 @@ spec fn is_ready(snapshot: Snapshot, saved: Manifest) -> Bool {
     and any io.File.sync(file) returned _ { file.name == snapshot.file.name }
 }
 
-fn commit(folder: Path, take written: Snapshot) {
+fn commit(folder: Folder, take written: Snapshot) {
   // The manifest is replaced only after a sync of the file that has its blocks, all written by
   // then.
   claim before io.File.write_at(_, _, _) { io.File.sync never called }
@@ -142,7 +162,8 @@ fn commit(folder: Path, take written: Snapshot) {
   }
 
   // Nothing is removed until the manifest has been replaced, and then not the blocks that it names.
-  claim never uses io.remove except [remove_blocks]
+  claim never uses io.remove
+  claim never uses Folder.remove except [remove_blocks]
   claim before remove_blocks(_, generation, _) {
     last save_manifest(_, saved) returned _ and generation != saved.generation
   }
@@ -159,11 +180,11 @@ fn commit(folder: Path, take written: Snapshot) {
 }
 
 // A block keeps its old checksum, so that copying can't make a damaged one look sound.
-fn compact(folder: Path, from: Snapshot) -> Snapshot {
+fn compact(folder: Folder, from: Snapshot) -> Snapshot {
   generation = from.manifest.generation + 1
-  path = blocks_path(folder, generation)
-  file = io.create_new(path, replacing: blocks_path(folder, from.manifest.generation))
-  io.sync_parent(path)
+  file =
+    folder.create_new(blocks_name(generation), replacing: blocks_name(from.manifest.generation))
+  folder.sync()
   var to = Snapshot { manifest: Manifest { generation }, file }
   for key, extent in from.manifest.extents {
     to.append(key, from.read(key, extent), extent.checksum)
@@ -172,20 +193,20 @@ fn compact(folder: Path, from: Snapshot) -> Snapshot {
   to
 }
 
-fn remove_earlier_generations(folder: Path, current: Size) {
-  for name in io.list_names(folder) {
+fn remove_earlier_generations(folder: Folder, current: Size) {
+  for name in folder.list_names() {
     generation = generation_of(name) else continue
     if generation < current { remove_blocks(folder, generation) }
   }
 }
 
-fn remove_blocks(folder: Path, generation: Size, durable: Bool = true) {
-  io.remove(blocks_path(folder, generation), durable)
+fn remove_blocks(folder: Folder, generation: Size, durable: Bool = true) {
+  folder.remove(blocks_name(generation), durable)
 }
 
 // The file is a checksum of the manifest, and then the manifest. Returns none if there's no store.
-fn read_manifest(folder: Path) -> Manifest? {
-  saved = io.read("{folder}/manifest") catch io.Error { reason: :missing, .. } {
+fn read_manifest(folder: Folder) -> Manifest? {
+  saved = folder.read("manifest") catch io.Error { reason: :missing, .. } {
     if has_lost_manifest(folder) { fail Problem.damaged("the manifest") }
     return none
   }
@@ -197,17 +218,20 @@ fn read_manifest(folder: Path) -> Manifest? {
 
 // A store gets its manifest before any blocks. So looking in the opposite order can't mistake one
 // that's being made for one that's damaged.
-fn has_lost_manifest(folder: Path) -> Bool {
-  names = io.list_names(folder) catch io.Error { reason: :missing, .. } { return false }
-  names.any(name => generation_of(name) is not none) and not io.exists("{folder}/manifest")
+fn has_lost_manifest(folder: Folder) -> Bool {
+  has_blocks(folder) and not folder.exists("manifest")
 }
 
-fn save_manifest(folder: Path, manifest: Manifest) {
+fn has_blocks(folder: Folder) -> Bool {
+  folder.list_names().any(name => generation_of(name) is not none)
+}
+
+fn save_manifest(folder: Folder, manifest: Manifest) {
   body = bytes.encode(manifest)
-  io.save("{folder}/manifest", concat([crc.crc32c(0, body).le_bytes(), body]))
+  folder.save("manifest", concat([crc.crc32c(0, body).le_bytes(), body]))
 }
 
-fn blocks_path(folder: Path, generation: Size) -> Path { "{folder}/blocks.{generation}" }
+fn blocks_name(generation: Size) -> Text { "blocks.{generation}" }
 
 fn generation_of(file_name: Str) -> Size? {
   digits = try file_name.strip_prefix("blocks.")

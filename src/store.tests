@@ -9,7 +9,7 @@ Note is Bytes
 data GaveUp {}
 
 fn write(key: Key, text: Str) {
-  change("db", (edit transaction) => transaction.put(key, Note { text }))
+  get("db").change((edit transaction) => transaction.put(key, Note { text }))
 }
 
 fn Snapshot.text(self, key: Key) -> Text? { @get<Note>(key).map(note => note.text) }
@@ -19,21 +19,21 @@ fn read(key: Key) -> Text? { open("db").text(key) }
 test "a block can be written, replaced and removed" {
   expect open("db") fails Problem.no_store
   expect write(:settings, "a") fails Problem.no_store
-  create("db")
+  _ = create("db")
   write(:settings, "a")
   write(:stations, "b")
   write(:settings, "c")
   expect read(:settings) == "c"
 
-  change("db", (edit transaction) => transaction.remove(:settings))
+  get("db").change((edit transaction) => transaction.remove(:settings))
   expect read(:settings) is none
   expect read(:stations) == "b"
 }
 
 test "a change sees its own writes, and leaves none if it fails" {
-  create("db")
+  _ = create("db")
   write(:settings, "old")
-  expect change("db", (edit transaction) => {
+  expect get("db").change((edit transaction) => {
     transaction.put(:settings, Note { text: "new" })
     expect transaction.view.text(:settings) == "new"
     fail GaveUp {}
@@ -43,7 +43,7 @@ test "a change sees its own writes, and leaves none if it fails" {
 }
 
 test "a snapshot doesn't see later changes" {
-  create("db")
+  _ = create("db")
   write(:settings, "old")
   snapshot = open("db")
   for _ in 0..5 { write(:settings, "new") }
@@ -51,10 +51,10 @@ test "a snapshot doesn't see later changes" {
 }
 
 test "a change finishes in the store that it began in, though another has taken its name" {
-  create("new")
-  change("new", (edit transaction) => transaction.put(:settings, Note { text: "the other's" }))
-  create("db")
-  change("db", (edit transaction) => {
+  _ = create("new")
+  get("new").change((edit transaction) => transaction.put(:settings, Note { text: "the other's" }))
+  _ = create("db")
+  get("db").change((edit transaction) => {
     io.rename("db", "old")
     io.rename("new", "db")
     transaction.put(:settings, Note { text: "changed" })
@@ -65,7 +65,7 @@ test "a change finishes in the store that it began in, though another has taken 
 }
 
 test "any damaged or missing byte is reported" {
-  create("db")
+  _ = create("db")
   write(:settings, "some text")
   path: Path = each("db/manifest", "db/blocks.0")
   whole = io.read(path)
@@ -80,14 +80,14 @@ test "any damaged or missing byte is reported" {
 }
 
 test "blocks that have lost their manifest aren't overwritten" {
-  create("db")
+  _ = create("db")
   write(:settings, "a")
   io.remove("db/manifest")
   expect create("db") fails Problem.damaged(_)
 }
 
 test "rewriting a block doesn't make the store grow, or lose the others" {
-  create("db")
+  _ = create("db")
   io.save("db/blocks.bak", "not the store's")
   write(:stations, "kept")
   for round in 0..50 { write(:settings, "round {round}") }
@@ -98,7 +98,7 @@ test "rewriting a block doesn't make the store grow, or lose the others" {
 }
 
 test "a damaged block is still reported after it has been moved" {
-  create("db")
+  _ = create("db")
   write(:stations, "kept")
   io.save("db/blocks.0", io.read("db/blocks.0").replace("kept", "lost"))
   for round in 0..10 { write(:settings, "round {round}") }
@@ -107,7 +107,7 @@ test "a damaged block is still reported after it has been moved" {
 }
 
 test "the files keep their permissions when the blocks move" {
-  create("db")
+  _ = create("db")
   write(:settings, "a")
   mode = each(0o600, 0o660)
   for name in io.list_names("db") {
@@ -123,7 +123,7 @@ test "the files keep their permissions when the blocks move" {
 }
 
 test "a change removes the blocks that an interrupted one left behind" {
-  create("db")
+  _ = create("db")
   while not io.exists("db/blocks.2") { write(:settings, "a") }
   for left in [0, 1, 3] { io.save("db/blocks.{left}", "left behind") }
   write(:stations, "b")
@@ -134,7 +134,7 @@ type Stem = Int where 0 <= it < 4
 const stems: List<Text> = ["blocks.", "blocks.0", "blocks.0.", "manifest."]
 
 test "changes touch no file that the store couldn't have written" (others: List<(Stem, Int)>) {
-  create("db")
+  _ = create("db")
   rounds = 6
   own = List.filled_by(rounds + 2, generation => "blocks.{generation}")
   names = others.map(((stem, number)) => "{stems[stem]}{number}").filter(name => not own.has(name))
@@ -145,7 +145,7 @@ test "changes touch no file that the store couldn't have written" (others: List<
 }
 
 test "a change that writes nothing frees the space of one that filled the disk" {
-  create("db")
+  _ = create("db")
   write(:stations, "x".repeat(500))
   for _ in 0..2 { write(:settings, "y".repeat(500)) }
   used = used_bytes()
@@ -153,7 +153,7 @@ test "a change that writes nothing frees the space of one that filled the disk" 
   // This leaves most of the file out of date, so it moves the blocks, and runs out of room.
   Fs.free_bytes = 300
   expect write(:settings, "z") fails io.Error { reason: :full, .. }
-  change("db", (edit _transaction) => {})
+  get("db").change((edit _transaction) => {})
   expect used_bytes() == used
 }
 
@@ -166,7 +166,7 @@ test "wherever the disk fills, the next change gets all of the space back" (
   earlier: Lengths,
   length: Length,
 ) {
-  create("db")
+  _ = create("db")
   write(:stations, "x".repeat(100))
   for size in earlier { write(:settings, "y".repeat(size * 5)) }
   used = used_bytes()
@@ -183,7 +183,7 @@ test "wherever the disk fills, the next change gets all of the space back" (
     }
 
     if fits { break }
-    change("db", (edit _transaction) => {})
+    get("db").change((edit _transaction) => {})
     expect used_bytes() == used
     room += 7
   }
