@@ -853,6 +853,26 @@ test "wherever a store is swapped in, a question is answered from its own" with 
   })
 }
 
+// Does what `cp -al` does.
+fn link_copy(from: Path, to: Path) {
+  main_host().run_function(() => {
+    io.make_folders(to)
+    for name in io.list_names(from) { file_details.make_hard_link("{from}/{name}", "{to}/{name}") }
+  })
+}
+
+test "a change to a hard-linked copy leaves the original alone" with scenarios {
+  scenarios.run(main, autostart: false, () => {
+    expect_output("init rain", "")
+    expect_output("load rain", "", input: header + "Ayr,2026-W01,1")
+    link_copy("rain", "trial")
+    expect_output("load rain", "", input: header + "Bude,2026-W01,2")
+    expect_output("load trial", "", input: header)
+    expect_output("rank rain 2026-W01", "rank,station,value\n1,Ayr,1\n2,Bude,2\n")
+    expect_output("rank trial 2026-W01", "rank,station,value\n1,Ayr,1\n")
+  })
+}
+
 test "a series of loads with marks, negative readings and repeated rows" with scenarios {
   ever_driest = "ask db --top 1 {in_january} --at-least 1"
   scenarios.run(main, autostart: false, () => {
