@@ -690,17 +690,23 @@ test "a load leaves a dated copy of the blocks alone" with scenarios {
   })
 }
 
-table Change       | command: Str       | moves_blocks: Bool {
-  load             | "load db late.csv" | false
-  load_and_move    | "load db late.csv" | true
-  reindex_and_move | "reindex db 2"     | true
+table Change              | command: Str       | moves_blocks: Bool | has_backup: Bool {
+  load                    | "load db late.csv" | false              | false
+  load_and_move           | "load db late.csv" | true               | false
+  reindex_and_move        | "reindex db 2"     | true               | false
+  load_linked             | "load db late.csv" | false              | true
+  reindex_linked_and_move | "reindex db 2"     | true               | true
 }
 
 // One more load leaves so many old blocks that the next change reclaims them.
 fn with_store_for(change: Change, scene: fn()) {
   with_january(() => {
     if change.moves_blocks { expect_output("load db other.csv", "") }
+    if not change.has_backup { return scene() }
+    link_copy("db", "backup")
+    before = all_files_of("backup")
     scene()
+    expect all_files_of("backup") == before
   })
 }
 
@@ -786,6 +792,17 @@ fn answers_of(store: Str) -> List<CommandResult> {
   reads.map(command => run_command(command.replace(" db", " {store}")))
 }
 
+// What db says after the change, if nothing disturbs it.
+fn answers_after(change: Change) -> List<CommandResult> {
+  var answers = List<CommandResult>()
+  with_store_for(change, () => {
+    expect_output(change.command, "")
+    answers = answers_of("db")
+  })
+
+  answers
+}
+
 // Ways to put the store new in the place of db. Unless it's removed, that's then called old.
 type Swap = moved | relinked | removed
 
@@ -815,12 +832,7 @@ test "wherever a store is swapped in, a change leaves it alone and stays with it
     with scenarios {
   set_time_limit(120s)
   (change, swap, at) = (each(Change.all), each(Swap.all), each(2..=last_operation))
-  var changed = List<CommandResult>()
-  with_store_for(change, () => {
-    expect_output(change.command, "")
-    changed = answers_of("db")
-  })
-
+  changed = answers_after(change)
   with_store_for(change, () => {
     swap.prepare()
     other = all_files_of("new")
@@ -870,6 +882,68 @@ test "a change to a hard-linked copy leaves the original alone" with scenarios {
     expect_output("load trial", "", input: header)
     expect_output("rank rain 2026-W01", "rank,station,value\n1,Ayr,1\n2,Bude,2\n")
     expect_output("rank trial 2026-W01", "rank,station,value\n1,Ayr,1\n")
+  })
+}
+
+fn plain_copy(from: Path, to: Path) {
+  main_host().run_function(() => {
+    io.make_folders(to)
+    for name in io.list_names(from) { io.copy_file("{from}/{name}", "{to}/{name}") }
+  })
+}
+
+table Chore  | verb: Str | rest: Str {
+  load_late  | "load"    | "late.csv"
+  load_other | "load"    | "other.csv"
+  load_none  | "load"    | "header.csv"
+  reindex    | "reindex" | "2"
+  init_again | "init"    | ""
+}
+
+fn Chore.run(self, store: Str) -> CommandResult { run_command("{@verb} {store} {@rest}") }
+
+// Each step is about one of the stores so far. It copies that store if it has no chore.
+type Chores = List<(u8, Chore?)> where it.size <= 8
+
+test "hard-linked copies act like ordinary ones, and never touch each other" (steps: Chores)
+    with scenarios {
+  set_time_limit(120s)
+  with_january(() => {
+    write_file("header.csv", header)
+    plain_copy("db", "plain0")
+    link_copy("db", "linked0")
+    var count = 1
+    for (pick, chore) in steps {
+      chosen = Int(pick) % count
+      before = List.filled_by(count, at => all_files_of("./linked{at}"))
+      if chore is some(it) {
+        expect it.run("linked{chosen}") == it.run("plain{chosen}")
+      } else {
+        link_copy("./linked{chosen}", "./linked{count}")
+        plain_copy("./plain{chosen}", "./plain{count}")
+        count += 1
+      }
+
+      for at, files in before { expect at == chosen or all_files_of("./linked{at}") == files }
+    }
+
+    for at in 0..count { expect answers_of("linked{at}") == answers_of("plain{at}") }
+  })
+}
+
+test "a hard-linked copy can be made and changed at any point of a change" with scenarios {
+  set_time_limit(120s)
+  (change, at) = (each(Change.all), each(1..=last_operation))
+  changed = answers_after(change)
+  with_store_for(change, () => {
+    found = run_interrupted(change.command, at, () => {
+      link_copy("db", "linked")
+      plain_copy("db", "plain")
+      for store in ["linked", "plain"] { expect_output("load {store} other.csv", "") }
+    }) else return
+
+    expect found == CommandResult {} and answers_of("db") == changed
+    expect answers_of("linked") == answers_of("plain")
   })
 }
 
