@@ -71,6 +71,8 @@ The owner has settled the first five.
   to list the folder.
 - In a store's folder, `manifest` and `blocks.0` up to one past the current `blocks.N` are the
   store's, to replace or remove. N grows by at most one with each change. Other files are left alone.
+- A store whose blocks are hard-linked elsewhere copies them at the first change that writes any.
+  Until then, it can't free what a failed change left at the end of the shared file.
 - A store's files keep their permissions and group through every change.
 - `reindex` mends stretches that are damaged or were cut off the end of the file. Other damage needs
   a copy of the store, or a new store that's loaded from the original files.

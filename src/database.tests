@@ -1,3 +1,4 @@
+import file_details
 import io
 import system { FakeDisk }
 import ./cutoffs { any_rank }
@@ -71,7 +72,7 @@ fn reindex_and_check() -> Summary {
 }
 
 test "whatever the damage, reindex mends the store exactly when only stretches were lost" {
-  damage = each(Damage.all)
+  (damage, has_backup) = (each(Damage.all), each(false, true))
   make_store()
   load_one_reading(7, week: 200)
   sound = check(store.open("db"))
@@ -79,6 +80,7 @@ test "whatever the damage, reindex mends the store exactly when only stretches w
   for at in 0..blocks.size {
     io.save("db/manifest", manifest)
     io.save("db/blocks.0", damage.done_to(blocks, at))
+    if has_backup { file_details.make_hard_link("db/blocks.0", "./backup.{at}") }
     if has_its_readings([0, 200]) {
       expect reindex_and_check() == sound
     } else {

@@ -716,7 +716,7 @@ test "the changes below try both ways of committing" with scenarios {
   change = each(Change.all)
   with_store_for(change, () => {
     expect_output(change.command, "")
-    expect (read_file_bytes("db/blocks.0") is none) == change.moves_blocks
+    expect (read_file_bytes("db/blocks.0") is none) == (change.moves_blocks or change.has_backup)
   })
 }
 

@@ -3,12 +3,14 @@
 // The folder has two files. blocks.N only grows: a changed block is written again at its end.
 // manifest says where each current block is, and holds its checksum. A change takes effect when the
 // manifest is replaced, so a crash before that leaves only a tail that the next change cuts off.
-// When most of blocks.N is out of date, a change copies the rest to blocks.N+1.
+// When most of blocks.N is out of date, a change copies the rest to blocks.N+1. It also does that
+// before writing if blocks.N has another hard link, which may be another store's.
 //
 // A path may come to name another store at any time. So it's only used to open the folder, and the
 // files are reached through that.
 import bytes { Bytes }
 import crc
+import file_details
 import io
 import io { Folder }
 import ./calendar
@@ -46,7 +48,12 @@ pub type Store { folder: Folder }
 pub type Snapshot { manifest: Manifest, file: io.File }
 
 // A change that's under way. `view` has its writes so far.
-pub type Transaction { pub readonly view: Snapshot }
+pub type Transaction {
+  pub readonly view: Snapshot,
+  folder: read Folder,
+  began_with: Manifest,
+  shares_blocks: Bool,
+}
 
 // It takes no lock, since committed bytes are never overwritten.
 pub fn open(path: Path) -> Snapshot {
@@ -82,6 +89,11 @@ fn Snapshot.read(self, key: Key, extent: Extent) -> List<u8> {
 }
 
 pub fn Transaction.put<T: Bytes<bytes.Anywhere>>(edit self, key: Key, value: T) {
+  if @shares_blocks {
+    @view = compact(@folder, @view)
+    @shares_blocks = false
+  }
+
   block = bytes.encode(value)
   @view.append(key, block, crc.crc32c(0, block))
 }
@@ -117,7 +129,14 @@ pub fn Store.change<E>(self, work: fn(edit Transaction) fails E, replaces_pages:
   _lock = @folder.lock()
   var transaction = begin(@folder, replaces_pages)
   work(edit transaction)
-  commit(@folder, take transaction.view)
+  may_compact = transaction.may_compact()
+  commit(@folder, take transaction.view, may_compact)
+}
+
+// The blocks move at most once, so that a failed change can only leave blocks.N+1. They stay put if
+// nothing has changed, so that such a change can always free the space of a failed one.
+fn Transaction.may_compact(self) -> Bool {
+  @view.manifest.generation == @began_with.generation and @view.manifest != @began_with
 }
 
 fn begin(folder: Folder, replaces_pages: Bool) -> Transaction {
@@ -128,19 +147,35 @@ fn begin(folder: Folder, replaces_pages: Bool) -> Transaction {
     last read_manifest returned some(current) and generation != current.generation
   }
 
-  manifest = read_manifest(folder) else fail folder.error("manifest", :missing)
+  began_with = read_manifest(folder) else fail folder.error("manifest", :missing)
+  var manifest = copy began_with
   file = folder.open_to_write(blocks_name(manifest.generation), create: manifest.end == 0)
   file_size = file.size()
-  for key, extent in manifest.extents {
-    if replaces_pages and key is :page(_, _) { continue }
-    if extent.offset + extent.size > file_size { fail Problem.damaged("the end of the blocks") }
+  for key, extent in began_with.extents {
+    if extent.offset + extent.size <= file_size { continue }
+    if not replaces_pages or key is not :page(_, _) {
+      fail Problem.damaged("the end of the blocks")
+    }
+
+    _ = manifest.extents.swap_remove(key)
   }
 
   // What a failed change wrote is dropped first, since it may have filled the disk. That needn't be
-  // durable, because every change does it.
-  file.resize(manifest.end)
+  // durable, because every change does it. But the end of a shared file may be another store's.
+  view = Snapshot { manifest, file }
+  shares_blocks = view.is_shared(folder)
+  if not shares_blocks { view.file.resize(view.manifest.end) }
   remove_blocks(folder, manifest.generation + 1, durable: false)
-  Transaction { view: Snapshot { manifest, file } }
+  Transaction { view, folder, began_with, shares_blocks }
+}
+
+// A file with one link is still another's if it has just been removed from this folder.
+fn Snapshot.is_shared(self, folder: Folder) -> Bool {
+  file_details.metadata_of(@file).links > 1 or not @is_in(folder)
+}
+
+fn Snapshot.is_in(self, folder: Folder) -> Bool {
+  folder.stat(blocks_name(@manifest.generation)) is some(named) and named.is_same_file(@file.stat())
 }
 
 // Whether `saved` is the snapshot's manifest, and the snapshot's file has been synced.
@@ -149,7 +184,7 @@ spec fn is_ready(snapshot: Snapshot, saved: Manifest) -> Bool {
     and any io.File.sync(file) returned _ { file.name == snapshot.file.name }
 }
 
-fn commit(folder: Folder, take written: Snapshot) {
+fn commit(folder: Folder, take written: Snapshot, may_compact: Bool) {
   // The manifest is replaced only after a sync of the file that has its blocks, all written by
   // then.
   claim before io.File.write_at(_, _, _) { io.File.sync never called }
@@ -169,7 +204,8 @@ fn commit(folder: Folder, take written: Snapshot) {
   }
 
   live_bytes = written.manifest.extents.values().sum(extent => extent.size)
-  next = if written.manifest.end > 2 * live_bytes { compact(folder, written) } else { take written }
+  compacts = may_compact and written.manifest.end > 2 * live_bytes
+  next = if compacts { compact(folder, written) } else { take written }
   next.file.sync()
   save_manifest(folder, next.manifest)
 

@@ -16,6 +16,11 @@ fn Snapshot.text(self, key: Key) -> Text? { @get<Note>(key).map(note => note.tex
 
 fn read(key: Key) -> Text? { open("db").text(key) }
 
+fn back_up_blocks() {
+  name = io.list_names("db")[0]
+  file_details.make_hard_link("db/{name}", "./backup of {name}")
+}
+
 test "a block can be written, replaced and removed" {
   expect open("db") fails Problem.no_store
   expect write(:settings, "a") fails Problem.no_store
@@ -97,6 +102,19 @@ test "rewriting a block doesn't make the store grow, or lose the others" {
   expect used_bytes() < 200
 }
 
+test "with a backup before each change, the blocks move once each time, and don't pile up" {
+  _ = create("db")
+  write(:stations, "kept")
+  for round in 0..20 {
+    back_up_blocks()
+    write(:settings, "x".repeat(round % 2 * 500))
+    expect io.list_names("db") == ["blocks.{round + 1}", "manifest"]
+    expect used_bytes() < 700
+  }
+
+  expect read(:stations) == "kept"
+}
+
 test "a damaged block is still reported after it has been moved" {
   _ = create("db")
   write(:stations, "kept")
@@ -115,6 +133,7 @@ test "the files keep their permissions when the blocks move" {
     file_details.chown("db/{name}", none, 7)
   }
 
+  if each(false, true) { back_up_blocks() }
   while io.exists("db/blocks.0") { write(:settings, "a") }
   for name in io.list_names("db") {
     found = file_details.metadata("db/{name}", follow: false) else panic("it was listed")
@@ -158,17 +177,23 @@ test "a change that writes nothing frees the space of one that filled the disk" 
 }
 
 type Length = Int where 0 <= it <= 60
-type Lengths = List<Length> where it.size <= 5
+type Lengths = List<(Length, Bool)> where it.size <= 5
 
 fn used_bytes() -> Int { io.list("db").sum(entry => entry.stat.size) }
 
 test "wherever the disk fills, the next change gets all of the space back" (
   earlier: Lengths,
   length: Length,
+  has_backup: Bool,
 ) {
   _ = create("db")
   write(:stations, "x".repeat(100))
-  for size in earlier { write(:settings, "y".repeat(size * 5)) }
+  for (size, is_backed_up) in earlier {
+    if is_backed_up { back_up_blocks() }
+    write(:settings, "y".repeat(size * 5))
+  }
+
+  if has_backup { back_up_blocks() }
   used = used_bytes()
 
   // It starts with just the room to replace the manifest, and gets more until the change fits.
