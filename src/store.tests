@@ -69,6 +69,42 @@ test "a change finishes in the store that it began in, though another has taken 
   expect open("old").text(:settings) == "changed"
 }
 
+test "a change fails if another store's files are put in its folder, and leaves them alone" {
+  (moves_blocks, is_twin) = (each(false, true), each(false, true))
+  for path in ["db", "new"] {
+    text = if path == "db" or is_twin { "first" } else { "other" }
+    create("./{path}").change((edit transaction) => transaction.put(:settings, Note { text }))
+  }
+
+  if moves_blocks { back_up_blocks() }
+  right = open("new").text(:settings)
+  expect get("db").change((edit transaction) => {
+    transaction.put(:stations, Note { text: "changed" })
+    io.make_folders("old")
+    for name in io.list_names("db") { io.rename("db/{name}", "old/{name}") }
+    for name in io.list_names("new") { io.rename("new/{name}", "db/{name}") }
+  }) fails io.Error { reason: :changed, .. }
+
+  expect read(:settings) == right and read(:stations) is none
+}
+
+test "a change fails if a backup's files are copied over its own, and leaves them alone" {
+  _ = create("db")
+  write(:settings, "backed up")
+  backup = ["manifest", "blocks.0"].map(name => (name, io.read("db/{name}")))
+  write(:stations, "later")
+  expect get("db").change((edit transaction) => {
+    transaction.put(:settings, Note { text: "changed" })
+    for (name, contents) in backup {
+      file = io.open_to_write("db/{name}")
+      file.resize(0)
+      file.add(contents)
+    }
+  }) fails io.Error { reason: :changed, .. }
+
+  expect read(:settings) == "backed up"
+}
+
 test "any damaged or missing byte is reported" {
   _ = create("db")
   write(:settings, "some text")
