@@ -778,7 +778,7 @@ fn run_interrupted(command: Str, at: Int, meanwhile: concurrent fn()) -> Command
   paused.map(_ => found)
 }
 
-const last_operation = 120
+const last_operation = 80
 
 // Every name in the folder, with its bytes.
 fn all_files_of(folder: Path) -> List<(Text, List<u8>)> {

@@ -129,14 +129,7 @@ pub fn Store.change<E>(self, work: fn(edit Transaction) fails E, replaces_pages:
   _lock = @folder.lock()
   var transaction = begin(@folder, replaces_pages)
   work(edit transaction)
-  may_compact = transaction.may_compact()
-  commit(@folder, take transaction.view, may_compact)
-}
-
-// The blocks move at most once, so that a failed change can only leave blocks.N+1. They stay put if
-// nothing has changed, so that such a change can always free the space of a failed one.
-fn Transaction.may_compact(self) -> Bool {
-  @view.manifest.generation == @began_with.generation and @view.manifest != @began_with
+  commit(@folder, take transaction.view, transaction.began_with)
 }
 
 fn begin(folder: Folder, replaces_pages: Bool) -> Transaction {
@@ -184,7 +177,7 @@ spec fn is_ready(snapshot: Snapshot, saved: Manifest) -> Bool {
     and any io.File.sync(file) returned _ { file.name == snapshot.file.name }
 }
 
-fn commit(folder: Folder, take written: Snapshot, may_compact: Bool) {
+fn commit(folder: Folder, take written: Snapshot, began_with: Manifest) {
   // The manifest is replaced only after a sync of the file that has its blocks, all written by
   // then.
   claim before io.File.write_at(_, _, _) { io.File.sync never called }
@@ -203,16 +196,30 @@ fn commit(folder: Folder, take written: Snapshot, may_compact: Bool) {
     last save_manifest(_, saved) returned _ and generation != saved.generation
   }
 
-  live_bytes = written.manifest.extents.values().sum(extent => extent.size)
-  compacts = may_compact and written.manifest.end > 2 * live_bytes
-  next = if compacts { compact(folder, written) } else { take written }
+  is_due = should_compact(written.manifest, began_with)
+  next = if is_due { compact(folder, written) } else { take written }
   next.file.sync()
+
+  // The lock doesn't stop someone from putting another store's files in the folder.
+  if not next.is_in(folder) or read_manifest(folder) != began_with {
+    fail folder.error("", :changed)
+  }
+
   save_manifest(folder, next.manifest)
 
   // The change has been made, so this mustn't report it as failed. The next one tries again.
   remove_earlier_generations(folder, next.manifest.generation) catch e {
     Log.line("couldn't remove old blocks: {e}")
   }
+}
+
+// The blocks move at most once in a change, so that a failed one can only leave blocks.N+1. They
+// stay put if nothing has changed, so that such a change can always free the space of a failed one.
+fn should_compact(written: Manifest, began_with: Manifest) -> Bool {
+  live_bytes = written.extents.values().sum(extent => extent.size)
+  written.end > 2 * live_bytes
+    and written.generation == began_with.generation
+    and written != began_with
 }
 
 // A block keeps its old checksum, so that copying can't make a damaged one look sound.
