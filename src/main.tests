@@ -1250,6 +1250,43 @@ test "a load that skips is kept whole or not at all, through faults or beside an
   })
 }
 
+// Expects the load to be refused in one line, with and without --skip-bad.
+fn expect_refusal(input: Str, message: Str) {
+  before = all_files_of("db")
+  write_file("input.csv", input)
+  for command in ["load db", "load db --skip-bad", "load db input.csv --skip-bad"] {
+    expect_error(command, 1, message, input)
+    expect all_files_of("db") == before
+  }
+}
+
+const second_header =
+  "a second header has station, week or value in another column; load each file alone"
+
+test "a second header with other columns refuses the load" with scenarios {
+  with_january(() => {
+    first = "station,week,value,tmax\nDale,2026-W01,1,9\nEden,2026-W01,T,8\nFife,2026-W01,2,8\n"
+    joined = "{first}station,week,tmax,value\nCork,2026-W01,3,80\n"
+    before = all_files_of("db")
+    expect_error("load db --skip-bad", 1, "line 5: {second_header}", joined)
+    expect all_files_of("db") == before
+    expect_refusal(
+      "\u{feff}station,week,value\r\nDale,2026-W02,0\r\n\u{feff}value, week ,station\r\n80,2026-W02,0.5\r\n",
+      "line 3: {second_header}",
+    )
+  })
+}
+
+test "a second header with the same columns is just a bad row" with scenarios {
+  with_january(() => {
+    first = "station,week,value,tmax\nAyr,2026-W05,5,9\nBude,2026-W05,7,8\n"
+    joined = "{first}\u{feff}station,week,value,note\nCork,2026-W05,80,late\n"
+    expect_error("load db", 1, "line 4: \"week\" {not_a_week}", joined)
+    expect_skips("load db", joined, ["line 4: \"week\" {not_a_week}"], "skipped 1 of 4 rows")
+    expect_output("rank db 2026-W05", "rank,station,value\n1,Ayr,5\n2,Bude,7\n3,Cork,80\n")
+  })
+}
+
 // The names are in byte order. Some differ only in case, or begin with another, or need quotes.
 const stations: List<Text> = ["Ayr", "Ayr, North", "Bude", "ayr", "Étain"]
 
