@@ -80,3 +80,58 @@ test "a header needs each of the three columns once, and others make no differen
     expect parse(text) == parse_row("Ayr,0001-W01,3")
   }
 }
+
+fn parse_skipping(text: Str) -> (Batch, Skipped?) {
+  var parser = Parser.new(Notation {}, skips_bad: true)
+  for line in text.split('\n') { parser.add_line("{line}\n") }
+  parser.finish()
+}
+
+type Padding = Int where 0 <= it < 5
+
+const paddings: List<(Text, Text)> = [
+  ("", ""),
+  (" ", "  "),
+  ("\u{feff}", ""),
+  ("\u{feff} ", " "),
+  ("\"", " \""),
+]
+
+// A file's columns are station, week, value and tmax, in the order of these keys.
+data Joined { keys: [u8; 4], padding: [Padding; 4] }
+type Files = List<Joined> where 1 <= it.size <= 3
+
+fn Joined.line(self, cells: [Text]) -> Text {
+  "{[0, 1, 2, 3].sorted_by(at => @keys[at]).map(at => cells[at]).join(",")}\n"
+}
+
+test "of joined files, each row is read by its own header, or the load is refused" (files: Files) {
+  names: List<Text> = ["station", "week", "value", "tmax"]
+  var text = ""
+  for at, file in files {
+    padded = List.filled_by(4, column => {
+      (before, after) = paddings[file.padding[column]]
+      "{before}{names[column]}{after}"
+    })
+
+    text.add(file.line(if at == 0 { names } else { padded }))
+    text.add(file.line(["S{at}", "0001-W01", "80", "3"]))
+  }
+
+  if files.find_where(file => file.line(names) != files[0].line(names)) is some(at) {
+    expect parse_skipping(text) fails BadInput { line, .. } and line == 2 * at + 1
+    return
+  }
+
+  (batch, skipped) = parse_skipping(text)
+  expect batch.names == List.filled_by(files.size, at => "S{at}")
+  expect batch.weeks[0] == List.filled_by(files.size, at => Row { station: at, value: 80 })
+  expect skipped?.rows.size == files.size - 1
+}
+
+test "a row is only a header if it's bad, and has all three names" {
+  header = "station,week,value,a,b\n"
+  expect parse_skipping("{header}station,0001-W01,1,week,value").0.names == ["station"]
+  row = each("week,station,,,", "value,week,Station,,", "value,week,stations,,")
+  expect parse_skipping(header + row).1?.rows.size == 1
+}
