@@ -1,12 +1,7 @@
 # Notes
 
 ## Open questions about the spec
-- **With `--skip-bad`, should the first of two rows that disagree be loaded?** The ticket calls a row
-  bad if it disagrees with an earlier one, which would load the first. But then Ayr,2026-W01,40 and
-  Ayr,2026-W01,0 would make Ayr wet in one order and the driest in the other, which breaks rule 9.
-  The ticket doesn't name that rule, so it's kept: **all** the rows for that station and week are
-  skipped, named and counted, the first too, and any stored reading stays. To have the first one
-  win, rule 9 would need an exception.
+None.
 
 ## Rules that must always hold
 1. I get the same stations, with the same weeks, as if every week were ranked afresh, whichever
@@ -57,6 +52,8 @@ The owner has settled the first five.
   more than once, all its marks count.
 - A load is UTF-8. Its header has `station`, `week` and `value` once each, spelled just so and in
   any order. Other columns are ignored.
+- Only a row that's bad in itself can be a second header. A row with a good name, week and value is
+  a reading, whatever its other cells say.
 - ASCII spaces around a value, a week or a station's name are dropped. Names are otherwise compared
   exactly, so Ayr and AYR are two stations.
 - A station is known from the first loaded row that names it, even if it has no readings left.

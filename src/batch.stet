@@ -80,6 +80,8 @@ fn find_disagreement(rows: [Row], edit latest: [Size]) -> Size? {
   none
 }
 
+const needed_columns: List<Text> = ["station", "week", "value"]
+
 pub unique type Parser {
   notation: Notation,
   lines: csv.LineReader,
@@ -104,7 +106,7 @@ pub fn Parser.add_line(edit self, line: [u8]) { @handle(@lines.add_line(line)) }
 
 pub fn Parser.finish(take self) -> (Batch, Skipped?) {
   @handle(@lines.end())
-  for column in ["station", "week", "value"] {
+  for column in needed_columns {
     match @lines.names.count(name => name == column) {
       0 => fail missing_column(column)
       1 => {}
@@ -133,6 +135,12 @@ fn Parser.add_row(edit self) {
   (name, week_text, value_text) =
     (cell(@lines, "station"), cell(@lines, "week"), cell(@lines, "value"))
   (week, value) = read_row(@notation, line, name, week_text, value_text) catch bad {
+    // Skipping such a header would leave its rows to be read from the wrong columns.
+    if is_another_header(@lines.row, @lines.names) {
+      message = "a second header has station, week or value in another column; load each file alone"
+      fail BadInput { line, message }
+    }
+
     edit skipping = @skipping else fail bad
     return skipping.skip(bad)
   }
@@ -145,6 +153,16 @@ fn Parser.add_row(edit self) {
     @weeks.get_or_insert(week, []).push(Row { station, value })
   }
 }
+
+// Whether `cells` name all the needed columns, and not all in the places that `header` gives them.
+fn is_another_header(cells: [Text], header: [Text]) -> Bool {
+  needed_columns.all(column => cells.any(text => as_name(text) == column))
+    and needed_columns.any(
+      column => header.find(column) is some(at) and as_name(cells[at]) != column
+    )
+}
+
+fn as_name(text: Str) -> Str { text.trim().trim_prefix("\u{feff}").trim() }
 
 // Fails if the row is bad in itself, whatever the other rows say.
 fn read_row(
