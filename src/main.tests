@@ -1287,6 +1287,34 @@ test "a second header with the same columns is just a bad row" with scenarios {
   })
 }
 
+const ditto = "a quote that looks like a ditto mark joins this row to the lines after it"
+
+test "ditto marks refuse the load, with the line of the first" with scenarios {
+  (input, line) = each(
+    (
+      "station,week,value,note\nAyr,2026-W01,99,gauge checked\nBude,2026-W01,2,\"\n"
+        + "Dale,2026-W01,1,late\nCork,2026-W01,0,\"\n",
+      3,
+    ),
+    ("station,note,week,value\nEden,\",2026-W01,2\nCork,\",2026-W01,0\n", 2),
+    // These would make a row that's bad, and one with too few cells.
+    ("station,week,value\r\n\r\nBude,2026-W01,\"\r\nCork,2026-W01,\"", 3),
+    ("station,week,value\nAyr,2026-W01,1\nBude,\",2\nCork,2026-W01,\"\n", 3),
+  )
+
+  with_january(() => expect_refusal(input, "line {line}: {ditto}"))
+}
+
+test "other notes with quotes or several lines aren't ditto marks" with scenarios {
+  with_january(() => {
+    input = "station,week,value,note\nAyr,2026-W05,9,\"gauge moved,\nread on Friday\"\n"
+      + "Bude,2026-W05,1,\", or so\"\nCork,2026-W05,2,\"\"\"\"\n"
+
+    expect_output("load db", "", input)
+    expect_output("rank db 2026-W05", "rank,station,value\n1,Bude,1\n2,Cork,2\n3,Ayr,9\n")
+  })
+}
+
 // The names are in byte order. Some differ only in case, or begin with another, or need quotes.
 const stations: List<Text> = ["Ayr", "Ayr, North", "Bude", "ayr", "Étain"]
 
