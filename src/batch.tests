@@ -135,3 +135,51 @@ test "a row is only a header if it's bad, and has all three names" {
   row = each("week,station,,,", "value,week,Station,,", "value,week,stations,,")
   expect parse_skipping(header + row).1?.rows.size == 1
 }
+
+table Note     | written: Str {
+  empty        | ""
+  plain        | "late"
+  ditto        | "\""
+  quoted       | "\", or so\""
+  two_lines    | "\"moved,\nread on Friday\""
+  quoted_quote | "\"\"\"\""
+}
+
+type Column = Int where 0 <= it <= 3
+
+test "no row is lost in a note, or takes another's value" (
+  notes: List<Note>,
+  column: Column,
+  has_crlf: Bool,
+) {
+  var text = ""
+  for at, note in [Note.plain] + notes {
+    var cells: List<Text> = if at == 0 {
+      ["station", "week", "value"]
+    } else {
+      ["S{at}", "0001-W01", "{at}"]
+    }
+
+    cells.insert(column, note.written)
+    text.add("{cells.join(",")}\n".replace("\n", if has_crlf { "\r\n" } else { "\n" }))
+  }
+
+  (batch, _) = parse_skipping(text) catch BadInput(_) {
+    expect notes.has(:ditto)
+    return
+  }
+
+  expect batch
+    == parse_row(List.filled_by(notes.size, at => "S{at + 1},0001-W01,{at + 1}").join("\n"))
+}
+
+test "a cell is a ditto mark if it has a line break, and begins with one or with a comma" {
+  first = each("\n", "\r\n", "\r", ",", " ", "a", "\"\"")
+  rest = each("", "b", ",", "b\nc", "\r\n")
+  text = "station,week,value,flag,flag\nAyr,0001-W01,1,,\"{first}{rest}\""
+  if first is "\n" | "\r\n" | "\r" or (first == "," and rest.has('\n')) {
+    expect parse(text) fails BadInput { line: 2, .. }
+  } else {
+    expect parse(text) == parse_row("Ayr,0001-W01,1")
+  }
+}
