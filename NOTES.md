@@ -54,6 +54,8 @@ The owner has settled the first five.
   any order. Other columns are ignored.
 - Only a row that's bad in itself can be a second header. A row with a good name, week and value is
   a reading, whatever its other cells say.
+- For a ditto mark, a line break is LF, CR LF or CR. Spaces aren't dropped first, and the header's
+  cells aren't looked at.
 - ASCII spaces around a value, a week or a station's name are dropped. Names are otherwise compared
   exactly, so Ayr and AYR are two stations.
 - A station is known from the first loaded row that names it, even if it has no readings left.

@@ -173,6 +173,10 @@ test "no row is lost in a note, or takes another's value" (
     == parse_row(List.filled_by(notes.size, at => "S{at + 1},0001-W01,{at + 1}").join("\n"))
 }
 
+test "a row with too many cells and broken quotes is refused at the line where that shows" {
+  expect parse_row("Ayr,2026-W01,\"\nBude,2026-W01,\", or so\"") fails BadInput { line: 3, .. }
+}
+
 test "a cell is a ditto mark if it has a line break, and begins with one or with a comma" {
   first = each("\n", "\r\n", "\r", ",", " ", "a", "\"\"")
   rest = each("", "b", ",", "b\nc", "\r\n")
