@@ -1315,6 +1315,29 @@ test "other notes with quotes or several lines aren't ditto marks" with scenario
   })
 }
 
+// Writes over the file itself, as `cp` does, a moment after it was last written.
+fn overwrite(path: Path, contents: Str) {
+  scenarios.wait(1s)
+  main_host().run_function(() => {
+    file = io.open_to_write(path)
+    file.resize(contents.size)
+    file.write_at(0, contents)
+  })
+}
+
+const input_changed = "neartop: \"in.csv\": the file changed while it was being read\n"
+
+test "a last value that's finished while its file is read isn't stored in part" with scenarios {
+  rows = header + List.filled_by(2000, at => "S{at},2026-W05,125\n").join("")
+  with_january(() => {
+    write_file("in.csv", "{rows}Ayr,2026-W05,1")
+    found =
+      run_interrupted("load db in.csv", 10, () => overwrite("in.csv", "{rows}Ayr,2026-W05,199\n"))
+    expect found == CommandResult { exit_code: 3, stderr: input_changed }
+    expect_output("rank db 2026-W05", "rank,station,value\n")
+  })
+}
+
 // The names are in byte order. Some differ only in case, or begin with another, or need quotes.
 const stations: List<Text> = ["Ayr", "Ayr, North", "Bude", "ayr", "Étain"]
 
