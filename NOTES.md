@@ -22,6 +22,7 @@ None.
 13. With `--skip-bad`, the store ends up just as if the skipped rows hadn't been in the file.
 14. No row is skipped without my being told.
 15. A change to one store never alters what another store answers.
+16. A load that's kept has read just one version of its file, within README.md's limit.
 
 ## Other rules
 The owner has settled the first five.
@@ -47,6 +48,8 @@ The owner has settled the first five.
   rows that disagree too, whose message has no line when it refuses a load.
 - Skipped rows are named after the whole file has been read and before the store is changed. If they
   can't be written to standard error, nothing is loaded. The count comes only once the load is kept.
+- If a file changed while it was read, the load says just that, whatever was wrong with its rows.
+  Moving, linking or replacing the file by a rename isn't a change, nor is a write after it's read.
 - The count always says `rows`, as in `skipped 1 of 1 rows`. Rows that agree are each counted.
 - Spaces around a mark are dropped, and an empty mark is a bad command line. If `--missing` is given
   more than once, all its marks count.

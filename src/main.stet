@@ -8,6 +8,7 @@ import ./calendar
 import ./calendar { Period, WeekName }
 import ./cutoffs { Cutoff, Cutoffs }
 import ./database
+import ./input
 import ./question
 import ./question { Question }
 import ./report
@@ -156,9 +157,8 @@ fn usage(message: LogLine) -> cli.Error { cli.invalid("neartop", message) }
 fn read_batch(file: cli.File?, options: Load) -> (batch.Batch, Skipped?) {
   marks = options.missing.flat_map(it => it.named)
   notation = Notation { marks, allows_negative: options.allow_negative }
-  var input = io.reader_or_stdin(file?.path())
   var parser = batch.Parser.new(notation, options.skip_bad)
-  while input.read_until('\n') is some(line) { parser.add_line(concat([line, "\n"])) }
+  input.each_line(file?.path(), line => parser.add_line(line))
   parser.finish()
 }
 
@@ -176,6 +176,8 @@ fn main() -> u8 {
       report.UnknownStation(unknown) => complain(refused, "there's no station \"{unknown.name}\"")
       store.Problem(:no_store) => complain(refused, "that folder has no store; make one with init")
       store.Problem(:damaged(what)) => complain(file_trouble, "the store is damaged, in {what}")
+      input.Changed(file) =>
+        complain(file_trouble, "\"{file.name}\": the file changed while it was being read")
       io.Error(error) => complain(file_trouble, "{error}")
     }
   }
