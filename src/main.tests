@@ -80,6 +80,59 @@ test "a store can put the highest values first" with scenarios {
   })
 }
 
+test "every command works on a store whose highest values lead" with scenarios {
+  rows = """
+    week,value,gauge,station
+    2021-W02,8,a,Ayr
+    2021-W02,9,b,"Bude, North"
+    2021-W02,1,c,Cork
+    2021-W02,2,d,ayr
+    2020-W52,10,a,{" Ayr "}
+    2020-W52,12,b,"Bude, North"
+    2020-W52,4,c,Cork
+    2020-W52,0,d,ayr
+    2020-W53,7.50,a,Ayr
+    2020-W53,7.5,b,"Bude, North"
+    2020-W53,9.0,c,Cork
+    2020-W53,0.25,d,ayr
+    2021-W01,3,a,Ayr
+    2021-W01,,b,"Bude, North"
+    2021-W01,5,c,Cork
+    2021-W01,6,d,ayr
+
+    """
+
+  scenarios.run(main, autostart: false, () => {
+    expect_output("init wet --leaders highest --cutoffs 3,1,3", "")
+    write_file("wet.csv", rows)
+    expect_output("load wet wet.csv", "")
+    expect_output(
+      "rank wet 2020-W53",
+      "rank,station,value\n1,Cork,9\n2,Ayr,7.5\n2,\"Bude, North\",7.5\n4,ayr,0.25\n",
+    )
+
+    weeks = "2020-W52..2020-W53 2021-W02"
+    expect_output(
+      "stretches wet 'Bude, North'",
+      "cutoff,stretches\n1,2020-W52 2021-W02\n3,{weeks}\nany,{weeks}\n",
+    )
+
+    command = "ask wet --top 2 --from 2020-W52 --to 2021-W02 --at-least 75% --explain"
+    winners = "station,count,weeks\nAyr,3,{weeks}\n\"Bude, North\",3,{weeks}\n"
+    before = run_command(command)
+    expect before.exit_code == 0 and before.stdout == winners
+    expect before.stderr.contains("stations: 0 accepted early, 1 rejected early, 3 undecided")
+
+    expect_output("reindex wet 2", "")
+    after = run_command(command)
+    expect after.exit_code == 0 and after.stdout == winners
+    expect after.stderr.contains("weeks reranked: 0 to decide, 0 more to list")
+
+    summary = "leaders: highest\ncutoffs: 2,any\nstations: 4\nweeks with readings: 4\n"
+    expect_output("check wet", "{summary}the stretches match the readings\n")
+  })
+}
+
 test "a later load adds, replaces and withdraws readings" with scenarios {
   with_january(() => {
     rows = "\"Elgin,\nEast\",2026-W04,9\nDeal,2026-W04,0.5\nAyr,2026-W04,"
