@@ -34,6 +34,8 @@ const january = """
   Deal,2026-W04,3
   """
 
+fn with_empty_machine(scene: fn()) { scenarios.run(main, autostart: false, scene) }
+
 // Runs `scene` on a machine that has January's readings in the store db.
 fn with_january(scene: fn()) {
   files = [
@@ -44,10 +46,14 @@ fn with_january(scene: fn()) {
   ]
 
   scenarios.run(main, autostart: false, files: files, () => {
-    expect_output("init db --cutoffs 1,3", "")
-    expect_output("load db january.csv", "")
+    make_january_store("db")
     scene()
   })
+}
+
+fn make_january_store(store: Str) {
+  expect_output("init {store} --cutoffs 1,3", "")
+  expect_output("load {store} january.csv", "")
 }
 
 fn expect_output(command: Str, stdout: Str, input: Str = "") {
@@ -57,6 +63,20 @@ fn expect_output(command: Str, stdout: Str, input: Str = "") {
 fn expect_error(command: Str, exit_code: u8, message: Str, input: Str = "") {
   expect run_command(command, input: input)
     == CommandResult { exit_code, stderr: "neartop: {message}\n" }
+}
+
+// Expects db to have the very files of a store that took January's readings, and then `input`.
+fn expect_files_of_plain_load(input: Str, options: Str) {
+  make_january_store("plain")
+  expect_output("load plain {options}", "", input)
+  expect files_of("db") == files_of("plain")
+}
+
+// Every name in the store's folder, with its bytes.
+fn files_of(store: Str) -> List<(Text, List<u8>)> {
+  main_host().run_function(() => {
+    io.list_names("./{store}").map(name => (name, io.read("./{store}/{name}")))
+  })
 }
 
 test "tied stations share a rank" with scenarios {
@@ -102,7 +122,7 @@ test "every command works on a store whose highest values lead" with scenarios {
 
     """
 
-  scenarios.run(main, autostart: false, () => {
+  with_empty_machine(() => {
     expect_output("init wet --leaders highest --cutoffs 3,1,3", "")
     write_file("wet.csv", rows)
     expect_output("load wet wet.csv", "")
@@ -250,7 +270,7 @@ fn with_winters(scene: fn()) {
     }
   }
 
-  scenarios.run(main, autostart: false, () => {
+  with_empty_machine(() => {
     expect_output("init db --cutoffs 1,3", "")
     expect_output("load db", "", input: input)
     scene()
@@ -374,7 +394,7 @@ test "a period that makes no sense is refused, before the store is looked for" w
     ("{in_winter} --in-years 4/3", "or a number of years"),
   )
 
-  scenarios.run(main, autostart: false, () => {
+  with_empty_machine(() => {
     refusal = run_command("ask db --top 2 {options} --at-least 1")
     expect refusal.exit_code == 2 and refusal.stdout.is_empty()
     expect refusal.stderr.contains(message)
@@ -413,7 +433,7 @@ const broken_gauge = """
 const driest = "ask db --top 1 --from 2026-W01 --to 2026-W02 --at-least 3/4 --names-only"
 
 test "a broken gauge isn't listed as the driest station" with scenarios {
-  scenarios.run(main, autostart: false, () => {
+  with_empty_machine(() => {
     expect_output("init db", "")
     message = "line 2: \"-999\" is below zero; use --missing if it marks a week with no reading, "
       + "or --allow-negative if it's a reading"
@@ -425,7 +445,7 @@ test "a broken gauge isn't listed as the driest station" with scenarios {
 }
 
 test "options hold for one load, and loading again with --missing mends a store" with scenarios {
-  scenarios.run(main, autostart: false, () => {
+  with_empty_machine(() => {
     expect_output("init db", "")
     expect_output("load db --allow-negative", "", input: broken_gauge)
     expect run_command("load db", input: broken_gauge).exit_code == 1
@@ -477,10 +497,6 @@ fn Spelling.matches(self, mark: Spelling) -> Bool {
 type Named = Spelling where it is not :empty
 type Values = List<Spelling> where it.size <= 4
 
-fn files_of(folder: Str) -> List<List<u8>?> {
-  ["manifest", "blocks.0", "blocks.1"].map(name => read_file_bytes("{folder}/{name}"))
-}
-
 test "a value is a reading, is just like an empty one, or refuses the load" (
   values: Values,
   named: List<Named>,
@@ -519,10 +535,7 @@ test "a value is a reading, is just like an empty one, or refuses the load" (
       expect found == CommandResult {}
       ranks = run_command("rank db 2026-W01").stdout
       expect readings.all(reading => ranks.contains(reading))
-      expect_output("init plain --cutoffs 1,3", "")
-      expect_output("load plain january.csv", "")
-      expect_output("load plain{if allows_negative { " --allow-negative" } else { "" }}", "", plain)
-      expect files_of("db") == files_of("plain")
+      expect_files_of_plain_load(plain, if allows_negative { "--allow-negative" } else { "" })
     }
   })
 }
@@ -568,10 +581,7 @@ test "in any order, rows that agree count as one, and others refuse the load" (r
     .map(row => "neartop: the rows for \"{row.station()}\" in {row.week()} disagree\n")
 
   with_january(() => {
-    for store in ["shuffled", "apart"] {
-      expect_output("init {store} --cutoffs 1,3", "")
-      expect_output("load {store} january.csv", "")
-    }
+    for store in ["shuffled", "apart"] { make_january_store(store) }
 
     before = files_of("db")
     for row in rows {
@@ -757,9 +767,9 @@ fn with_store_for(change: Change, scene: fn()) {
     if change.moves_blocks { expect_output("load db other.csv", "") }
     if not change.has_backup { return scene() }
     link_copy("db", "backup")
-    before = all_files_of("backup")
+    before = files_of("backup")
     scene()
-    expect all_files_of("backup") == before
+    expect files_of("backup") == before
   })
 }
 
@@ -833,13 +843,6 @@ fn run_interrupted(command: Str, at: Int, meanwhile: concurrent fn()) -> Command
 
 const last_operation = 80
 
-// Every name in the folder, with its bytes.
-fn all_files_of(folder: Path) -> List<(Text, List<u8>)> {
-  main_host().run_function(() => {
-    io.list_names(folder).map(name => (name, io.read("{folder}/{name}")))
-  })
-}
-
 // What the store says to each of `reads`.
 fn answers_of(store: Str) -> List<CommandResult> {
   reads.map(command => run_command(command.replace(" db", " {store}")))
@@ -888,9 +891,9 @@ test "wherever a store is swapped in, a change leaves it alone and stays with it
   changed = answers_after(change)
   with_store_for(change, () => {
     swap.prepare()
-    other = all_files_of("new")
+    other = files_of("new")
     found = run_interrupted(change.command, at, () => swap.make()) else return
-    expect all_files_of("db") == other
+    expect files_of("db") == other
     if swap is :removed {
       expect found.exit_code is 0 | 3  // It may have been kept before its store was removed.
     } else {
@@ -927,7 +930,7 @@ fn link_copy(from: Path, to: Path) {
 }
 
 test "a change to a hard-linked copy leaves the original alone" with scenarios {
-  scenarios.run(main, autostart: false, () => {
+  with_empty_machine(() => {
     expect_output("init rain", "")
     expect_output("load rain", "", input: header + "Ayr,2026-W01,1")
     link_copy("rain", "trial")
@@ -968,7 +971,7 @@ test "hard-linked copies act like ordinary ones, and never touch each other" (st
     var count = 1
     for (pick, chore) in steps {
       chosen = Int(pick) % count
-      before = List.filled_by(count, at => all_files_of("./linked{at}"))
+      before = List.filled_by(count, at => files_of("linked{at}"))
       if chore is some(it) {
         expect it.run("linked{chosen}") == it.run("plain{chosen}")
       } else {
@@ -977,7 +980,7 @@ test "hard-linked copies act like ordinary ones, and never touch each other" (st
         count += 1
       }
 
-      for at, files in before { expect at == chosen or all_files_of("./linked{at}") == files }
+      for at, files in before { expect at == chosen or files_of("linked{at}") == files }
     }
 
     for at in 0..count { expect answers_of("linked{at}") == answers_of("plain{at}") }
@@ -1002,7 +1005,7 @@ test "a hard-linked copy can be made and changed at any point of a change" with 
 
 test "a series of loads with marks, negative readings and repeated rows" with scenarios {
   ever_driest = "ask db --top 1 {in_january} --at-least 1"
-  scenarios.run(main, autostart: false, () => {
+  with_empty_machine(() => {
     expect_output("init db --cutoffs 1,3", "")
     refusal = run_command("load db", input: broken_gauge)
     expect refusal.exit_code == 1 and refusal.stderr.contains("--missing")
@@ -1078,7 +1081,7 @@ test "a series of loads that skip their bad rows" with scenarios {
     Cork,2026-W01,
     """
 
-  scenarios.run(main, autostart: false, () => {
+  with_empty_machine(() => {
     expect_output("init db --cutoffs 1,3", "")
     expect_skips("load db", header + first, [], "skipped 0 of 7 rows")
     write_file("late.csv", header + late)
@@ -1208,16 +1211,8 @@ test "a station becomes known at its first row that's kept" with scenarios {
     input = header + "Elgin,2026-W05,1\nElgin,2026-W05,2\nAyr,2026-W01,1\nAyr,2026-W01,\n" + kept
     found = run_command("load db --skip-bad", input: input)
     expect found.exit_code == 0 and found.stderr.ends_with("\nskipped 4 of 8 rows\n")
-    expect_files_of_plain_load(header + kept)
+    expect_files_of_plain_load(header + kept, "--missing NA")
   })
-}
-
-// Expects db to have the very files of a store that took January's readings, and then `input`.
-fn expect_files_of_plain_load(input: Str) {
-  expect_output("init plain --cutoffs 1,3", "")
-  expect_output("load plain january.csv", "")
-  expect_output("load plain --missing NA", "", input)
-  expect files_of("db") == files_of("plain")
 }
 
 type Slip = no_name | bad_week | bad_value
@@ -1277,9 +1272,8 @@ test "in any order, each skipped row is named, and leaves no trace in the files"
 ) with scenarios {
   set_time_limit(120s)
   with_january(() => {
-    expect_files_of_plain_load(load_doubtful("db", rows))
-    expect_output("init shuffled --cutoffs 1,3", "")
-    expect_output("load shuffled january.csv", "")
+    expect_files_of_plain_load(load_doubtful("db", rows), "--missing NA")
+    make_january_store("shuffled")
     _ = load_doubtful("shuffled", rows.sorted_by(it => it.row.place))
     for (command, rest) in [
       ("rank", "2026-W01"),
@@ -1305,11 +1299,11 @@ test "a load that skips is kept whole or not at all, through faults or beside an
 
 // Expects the load to be refused in one line, with and without --skip-bad.
 fn expect_refusal(input: Str, message: Str) {
-  before = all_files_of("db")
+  before = files_of("db")
   write_file("input.csv", input)
   for command in ["load db", "load db --skip-bad", "load db input.csv --skip-bad"] {
     expect_error(command, 1, message, input)
-    expect all_files_of("db") == before
+    expect files_of("db") == before
   }
 }
 
@@ -1320,9 +1314,9 @@ test "a second header with other columns refuses the load" with scenarios {
   with_january(() => {
     first = "station,week,value,tmax\nDale,2026-W01,1,9\nEden,2026-W01,T,8\nFife,2026-W01,2,8\n"
     joined = "{first}station,week,tmax,value\nCork,2026-W01,3,80\n"
-    before = all_files_of("db")
+    before = files_of("db")
     expect_error("load db --skip-bad", 1, "line 5: {second_header}", joined)
-    expect all_files_of("db") == before
+    expect files_of("db") == before
     expect_refusal(
       "\u{feff}station,week,value\r\nDale,2026-W02,0\r\n\u{feff}value, week ,station\r\n80,2026-W02,0.5\r\n",
       "line 3: {second_header}",
@@ -1588,7 +1582,7 @@ test "after any loads and reindexes, ask prints what ranking afresh would" (
   quarters: Quarters,
 ) with scenarios {
   set_time_limit(120s)
-  scenarios.run(main, autostart: false, () => {
+  with_empty_machine(() => {
     expect_output("init db --cutoffs {cutoffs_text(chosen)} --leaders {order}", "")
     var model = Model { order }
     for step in steps {
@@ -1647,7 +1641,7 @@ test "ask prints what ranking each week of the seasons afresh would" (
   options = "--season W{season.0.zero_pad(2)}..W{season.1.zero_pad(2)} "
     + "--years 000{first}..000{last} --at-least {quarters}/4"
 
-  scenarios.run(main, autostart: false, () => {
+  with_empty_machine(() => {
     expect_output("init db --cutoffs {cutoffs_text(chosen)} --leaders {order}", "")
     var model = Model { order }
     model.load(rows)
