@@ -1,13 +1,13 @@
-fn parse(text: Str) -> Batch {
-  var parser = Parser.new(Notation { allows_negative: true })
+fn parse(text: Str, skips_bad: Bool = false) -> (Batch, Skipped?) {
+  var parser = Parser.new(Notation { allows_negative: true }, skips_bad)
   for line in text.split('\n') { parser.add_line("{line}\n") }
-  parser.finish().0
+  parser.finish()
 }
 
-fn parse_row(row: Str) -> Batch { parse("station,week,value\n{row}") }
+fn parse_row(row: Str) -> Batch { parse("station,week,value\n{row}").0 }
 
 test "columns are found by name, and rows are grouped by week" {
-  batch = parse(
+  (batch, _) = parse(
     "value,note,week,station\r\n1.5,,0001-W02,\"Ayr, North\"\r\n ,late,0001-W02, Bude \r\n-2,,0001-W01,Bude"
   )
   expect batch.names == ["Ayr, North", "Bude"]
@@ -16,7 +16,7 @@ test "columns are found by name, and rows are grouped by week" {
 }
 
 test "columns that aren't used may share a name" {
-  batch = parse("station,week,flag,value,flag\nAyr,0001-W01,late,3,checked")
+  (batch, _) = parse("station,week,flag,value,flag\nAyr,0001-W01,late,3,checked")
   expect batch.weeks[0] == [Row { station: 0, value: 3 }]
 }
 
@@ -77,14 +77,8 @@ test "a header needs each of the three columns once, and others make no differen
   if repeated is not none {
     expect parse(text) fails BadInput { line: 1, .. }
   } else {
-    expect parse(text) == parse_row("Ayr,0001-W01,3")
+    expect parse(text).0 == parse_row("Ayr,0001-W01,3")
   }
-}
-
-fn parse_skipping(text: Str) -> (Batch, Skipped?) {
-  var parser = Parser.new(Notation {}, skips_bad: true)
-  for line in text.split('\n') { parser.add_line("{line}\n") }
-  parser.finish()
 }
 
 type Padding = Int where 0 <= it < 5
@@ -119,11 +113,11 @@ test "of joined files, each row is read by its own header, or the load is refuse
   }
 
   if files.find_where(file => file.line(names) != files[0].line(names)) is some(at) {
-    expect parse_skipping(text) fails BadInput { line, .. } and line == 2 * at + 1
+    expect parse(text, skips_bad: true) fails BadInput { line, .. } and line == 2 * at + 1
     return
   }
 
-  (batch, skipped) = parse_skipping(text)
+  (batch, skipped) = parse(text, skips_bad: true)
   expect batch.names == List.filled_by(files.size, at => "S{at}")
   expect batch.weeks[0] == List.filled_by(files.size, at => Row { station: at, value: 80 })
   expect skipped?.rows.size == files.size - 1
@@ -131,9 +125,9 @@ test "of joined files, each row is read by its own header, or the load is refuse
 
 test "a row is only a header if it's bad, and has all three names" {
   header = "station,week,value,a,b\n"
-  expect parse_skipping("{header}station,0001-W01,1,week,value").0.names == ["station"]
+  expect parse("{header}station,0001-W01,1,week,value", skips_bad: true).0.names == ["station"]
   row = each("week,station,,,", "value,week,Station,,", "value,week,stations,,")
-  expect parse_skipping(header + row).1?.rows.size == 1
+  expect parse(header + row, skips_bad: true).1?.rows.size == 1
 }
 
 table Note     | written: Str {
@@ -164,7 +158,7 @@ test "no row is lost in a note, or takes another's value" (
     text.add("{cells.join(",")}\n".replace("\n", if has_crlf { "\r\n" } else { "\n" }))
   }
 
-  (batch, _) = parse_skipping(text) catch BadInput(_) {
+  (batch, _) = parse(text, skips_bad: true) catch BadInput(_) {
     expect notes.has(:ditto)
     return
   }
@@ -184,6 +178,6 @@ test "a cell is a ditto mark if it has a line break, and begins with one or with
   if first is "\n" | "\r\n" | "\r" or (first == "," and rest.has('\n')) {
     expect parse(text) fails BadInput { line: 2, .. }
   } else {
-    expect parse(text) == parse_row("Ayr,0001-W01,1")
+    expect parse(text).0 == parse_row("Ayr,0001-W01,1")
   }
 }
