@@ -1443,17 +1443,17 @@ test "a file that's only replaced or linked while it's read still loads" with sc
 const stations: List<Text> = ["Ayr", "Ayr, North", "Bude", "ayr", "Étain"]
 
 // Pages have 64 weeks. These lie at both ends of four pages, and leave a gap of a whole page.
-const marks = [0, 63, 64, 65, 127, 128, 191, 256, 319]
+const edge_weeks = [0, 63, 64, 65, 127, 128, 191, 256, 319]
 
 type Station = Int where 0 <= it < 5
-type Mark = Int where 0 <= it < 9
+type Edge = Int where 0 <= it < 9  // a position in edge_weeks
 type Amount = Int where -1 <= it <= 2
 type Top = Int where 1 <= it <= 6
 type Quarters = Int where 1 <= it <= 4
 type Chosen = List<Top> where 1 <= it.size <= 3
 
-// A station's rows for one week, or for every week from one mark to another.
-data Rows { station: Station, from: Mark, to: Mark?, amount: Amount? }
+// A station's rows for one week, or for every week from one edge to another.
+data Rows { station: Station, from: Edge, to: Edge?, amount: Amount? }
 
 type Step = load(List<Rows>) | reindex(Chosen)
 type Steps = List<Step> where it.size <= 6
@@ -1570,7 +1570,7 @@ fn csv_name(station: Int) -> Text {
   if stations[station].has(',') { "\"{stations[station]}\"" } else { stations[station] }
 }
 
-fn weeks_between(a: Mark, b: Mark) -> (Int, Int) { (marks[min(a, b)], marks[max(a, b)]) }
+fn weeks_between(a: Edge, b: Edge) -> (Int, Int) { (edge_weeks[min(a, b)], edge_weeks[max(a, b)]) }
 
 fn cutoffs_text(chosen: [Top]) -> Text { chosen.map(top => "{top}").join(",") }
 
@@ -1578,7 +1578,7 @@ test "after any loads and reindexes, ask prints what ranking afresh would" (
   order: Order,
   chosen: Chosen,
   steps: Steps,
-  ends: (Mark, Mark),
+  ends: (Edge, Edge),
   quarters: Quarters,
 ) with scenarios {
   set_time_limit(120s)
@@ -1610,7 +1610,7 @@ test "after any loads and reindexes, ask prints what ranking afresh would" (
   })
 }
 
-// The marks lie in the years 0001 to 0007, of which 0004 has a W53.
+// The edges lie in the years 0001 to 0007, of which 0004 has a W53.
 type EarlyYear = Int where 1 <= it <= 7
 type Start = Int where 1 <= it <= 52
 type Thirds = Int where 1 <= it <= 3
