@@ -407,14 +407,14 @@ test "a load that's still reading its rows stays with the store that it began in
 
 // Runs `command`, and `meanwhile` just before its file operation number `at`. Returns none if it
 // has fewer operations.
-fn run_interrupted(command: Str, at: Int, meanwhile: concurrent fn()) -> CommandResult? {
+pub fn run_interrupted(command: Str, at: Int, meanwhile: concurrent fn()) -> CommandResult? {
   (found, paused) =
     sim.pause_at_file_operation(at, 1m, () => run_command(command), _ => meanwhile())
   if at == last_operation { expect paused is none }  // So no operation was left out.
   paused.map(_ => found)
 }
 
-const last_operation = 80
+pub const last_operation = 80
 
 // What the store says to each of `reads`.
 fn answers_of(store: Str) -> List<CommandResult> {
@@ -514,7 +514,7 @@ test "a change to a hard-linked copy leaves the original alone" with scenarios {
   })
 }
 
-fn plain_copy(from: Path, to: Path) {
+pub fn plain_copy(from: Path, to: Path) {
   main_host().run_function(() => {
     io.make_folders(to)
     for name in io.list_names(from) { io.copy_file("{from}/{name}", "{to}/{name}") }
@@ -592,82 +592,5 @@ test "a load that skips is kept whole or not at all, through faults or beside an
   with_january(() => match rival {
     none => check_all_or_nothing(command, reads: reads)
     some(other) => check_concurrent(command, other, reads: reads)
-  })
-}
-
-// Writes over the file itself, as `cp` does, a moment after it was last written.
-fn overwrite(path: Path, contents: Str) {
-  scenarios.wait(1s)
-  main_host().run_function(() => {
-    file = io.open_to_write(path)
-    file.resize(contents.size)
-    file.write_at(0, contents)
-  })
-}
-
-const input_changed = "neartop: \"in.csv\": the file changed while it was being read\n"
-
-test "a last value that's finished while its file is read isn't stored in part" with scenarios {
-  rows = header + List.filled_by(2000, at => "S{at},2026-W05,125\n").join("")
-  with_january(() => {
-    write_file("in.csv", "{rows}Ayr,2026-W05,1")
-    found =
-      run_interrupted("load db in.csv", 10, () => overwrite("in.csv", "{rows}Ayr,2026-W05,199\n"))
-    expect found == CommandResult { exit_code: 3, stderr: input_changed }
-    expect_output("rank db 2026-W05", "rank,station,value\n")
-  })
-}
-
-// Its notes are so long that it takes several reads. Each station has the same value.
-fn long_file(value: Str) -> Text {
-  rows = List.filled_by(8, at => "S{at},2026-W02,{value},{"x".repeat(2000)}\n")
-  "station,week,value,note\n{rows.join("")}"
-}
-
-test "wherever its file is rewritten, a load takes just one version or changes nothing"
-    with scenarios {
-  set_time_limit(120s)
-  first = long_file("125")
-  second = each(
-    long_file("126"),
-    long_file("1255"),
-    long_file("1"),
-    long_file("T"),
-    first + "Ayr,2026-W02,7,\n",
-    first.replace("x", ","),
-    "",
-  )
-
-  (options, at) = (each("", "--skip-bad"), each(1..=last_operation))
-  with_january(() => {
-    undisturbed = [("first", first), ("second", second)].map(((store, version)) => {
-      plain_copy("db", "./{store}")
-      (run_command("load {store} {options}", input: version), files_of(store))
-    })
-
-    failed = (CommandResult { exit_code: 3, stderr: input_changed }, files_of("db"))
-    write_file("in.csv", first)
-    found =
-      run_interrupted("load db in.csv {options}", at, () => overwrite("in.csv", second)) else return
-    expect (undisturbed + [failed]).has((found, files_of("db")))
-  })
-}
-
-test "a file that's only replaced or linked while it's read still loads" with scenarios {
-  set_time_limit(120s)
-  (is_replaced, at) = (each(false, true), each(1..=last_operation))
-  with_january(() => {
-    write_file("in.csv", long_file("125"))
-    write_file("mended.csv", long_file("1255"))
-    found = run_interrupted("load db in.csv", at, () => {
-      scenarios.wait(1s)
-      main_host().run_function(() => {
-        file_details.make_hard_link("in.csv", "backup.csv")
-        if is_replaced { io.rename("mended.csv", "in.csv") }
-      })
-    }) else return
-
-    ranks = run_command("rank db 2026-W02").stdout
-    expect found == CommandResult {} and (ranks.count(",125\n") == 8 or ranks.count(",1255\n") == 8)
   })
 }
