@@ -236,7 +236,7 @@ test "a load leaves a dated copy of the blocks alone" with scenarios {
   })
 }
 
-table Change              | command: Str       | moves_blocks: Bool | has_backup: Bool {
+pub table Change          | command: Str       | moves_blocks: Bool | has_backup: Bool {
   load                    | "load db late.csv" | false              | false
   load_and_move           | "load db late.csv" | true               | false
   reindex_and_move        | "reindex db 2"     | true               | false
@@ -245,7 +245,7 @@ table Change              | command: Str       | moves_blocks: Bool | has_backup
 }
 
 // One more load leaves so many old blocks that the next change reclaims them.
-fn with_store_for(change: Change, scene: fn()) {
+pub fn with_store_for(change: Change, scene: fn()) {
   with_january(() => {
     if change.moves_blocks { expect_output("load db other.csv", "") }
     if not change.has_backup { return scene() }
@@ -287,34 +287,6 @@ test "a store that's being made doesn't look damaged" with scenarios {
   with_january(() => check_concurrent(first, second, reads: ["check new"]))
 }
 
-// Makes a store that's unlike January's.
-fn make_new_store() {
-  expect_output("init new", "")
-  expect_output("load new", "", input: header + "Ayr,2026-W01,1")
-}
-
-fn swap_in_new_store() {
-  main_host().run_function(() => {
-    io.rename("db", "old")
-    io.rename("new", "db")
-  })
-}
-
-test "a load that's still reading its rows stays with the store that it began in" with scenarios {
-  with_january(() => {
-    make_new_store()
-    process = start_command("load db")
-    process.type_text(header)
-    scenarios.wait(1s)
-    swap_in_new_store()
-    process.type_text("Bude,2026-W05,2\n")
-    process.close_input()
-    expect process.wait_for_exit(1m) == 0
-    expect_output("rank db 2026-W05", "rank,station,value\n")
-    expect_output("rank old 2026-W05", "rank,station,value\n1,Bude,2\n")
-  })
-}
-
 // Runs `command`, and `meanwhile` just before its file operation number `at`. Returns none if it
 // has fewer operations.
 pub fn run_interrupted(command: Str, at: Int, meanwhile: concurrent fn()) -> CommandResult? {
@@ -327,12 +299,12 @@ pub fn run_interrupted(command: Str, at: Int, meanwhile: concurrent fn()) -> Com
 pub const last_operation = 80
 
 // What the store says to each of `reads`.
-fn answers_of(store: Str) -> List<CommandResult> {
+pub fn answers_of(store: Str) -> List<CommandResult> {
   reads.map(command => run_command(command.replace(" db", " {store}")))
 }
 
 // What db says after the change, if nothing disturbs it.
-fn answers_after(change: Change) -> List<CommandResult> {
+pub fn answers_after(change: Change) -> List<CommandResult> {
   var answers = List<CommandResult>()
   with_store_for(change, () => {
     expect_output(change.command, "")
@@ -340,68 +312,6 @@ fn answers_after(change: Change) -> List<CommandResult> {
   })
 
   answers
-}
-
-// Ways to put the store new in the place of db. Unless it's removed, that's then called old.
-type Swap = moved | relinked | removed
-
-fn Swap.prepare(self) {
-  make_new_store()
-  if self is not :relinked { return }
-  main_host().run_function(() => {
-    io.rename("db", "old")
-    file_details.make_symlink("old", "db")
-  })
-}
-
-fn Swap.make(self) {
-  main_host().run_function(() => {
-    match self {
-      :moved => io.rename("db", "old")
-      :relinked => io.remove("db")
-      :removed => io.remove_tree("db")
-    }
-
-    if self is :relinked { file_details.make_symlink("new", "db") } else { io.rename("new", "db") }
-  })
-}
-
-// A command has begun once it has made its first file operation.
-test "wherever a store is swapped in, a change leaves it alone and stays with its own"
-    with scenarios {
-  set_time_limit(120s)
-  (change, swap, at) = (each(Change.all), each(Swap.all), each(2..=last_operation))
-  changed = answers_after(change)
-  with_store_for(change, () => {
-    swap.prepare()
-    other = files_of("new")
-    found = run_interrupted(change.command, at, () => swap.make()) else return
-    expect files_of("db") == other
-    if swap is :removed {
-      expect found.exit_code is 0 | 3  // It may have been kept before its store was removed.
-    } else {
-      expect found == CommandResult {} and answers_of("old") == changed
-    }
-  })
-}
-
-test "a load fails if a store is swapped in and its own is removed" with scenarios {
-  with_january(() => {
-    make_new_store()
-    found = run_interrupted("load db late.csv", 5, () => Swap.removed.make())
-    expect found?.exit_code == 3
-  })
-}
-
-test "wherever a store is swapped in, a question is answered from its own" with scenarios {
-  set_time_limit(120s)
-  (swap, at) = (each(Swap.moved, Swap.relinked), each(2..=last_operation))
-  with_january(() => {
-    swap.prepare()
-    right = run_command("rank db 2026-W01")
-    found = run_interrupted("rank db 2026-W01", at, () => swap.make()) else return
-    expect found == right
-  })
 }
 
 // Does what `cp -al` does.
