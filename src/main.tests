@@ -2,10 +2,7 @@
 import file_details
 import io
 import sim
-import server/scenarios {
-  CommandResult, check_all_or_nothing, check_concurrent, main_host, read_file_bytes, run_command,
-  start_command, write_file,
-}
+import server/scenarios { CommandResult, main_host, run_command, start_command, write_file }
 import ./calendar
 
 pub const header = "station,week,value\n"
@@ -217,25 +214,6 @@ test "reindexing changes the work, and not the answer" with scenarios {
   })
 }
 
-test "a load of just a header frees the space that a failed change left" with scenarios {
-  with_january(() => {
-    before = files_of("db")
-    write_file("db/blocks.0", concat([read_file_bytes("db/blocks.0") else [], "left behind"]))
-    write_file("db/blocks.1", "left behind")
-    expect_output("load db", "", input: header)
-    expect files_of("db") == before
-  })
-}
-
-test "a load leaves a dated copy of the blocks alone" with scenarios {
-  with_january(() => {
-    blocks = read_file_bytes("db/blocks.0") else panic("the blocks haven't moved yet")
-    write_file("db/blocks.20270109", blocks)
-    expect_output("load db late.csv", "")
-    expect read_file_bytes("db/blocks.20270109") == blocks
-  })
-}
-
 pub table Change          | command: Str       | moves_blocks: Bool | has_backup: Bool {
   load                    | "load db late.csv" | false              | false
   load_and_move           | "load db late.csv" | true               | false
@@ -256,36 +234,9 @@ pub fn with_store_for(change: Change, scene: fn()) {
   })
 }
 
-const reads: List<Text> = ["rank db 2026-W02", "rank db 2026-W03", "stretches db Ayr", "check db"]
-
-test "the changes below try both ways of committing" with scenarios {
-  change = each(Change.all)
-  with_store_for(change, () => {
-    expect_output(change.command, "")
-    expect (read_file_bytes("db/blocks.0") is none) == (change.moves_blocks or change.has_backup)
-  })
-}
-
-test "whatever fails, a change is kept whole or not at all" with scenarios {
-  set_time_limit(120s)
-  change = each(Change.all)
-  with_store_for(change, () => check_all_or_nothing(change.command, reads: reads))
-}
-
-test "whatever fails, init can be finished" with scenarios {
-  with_january(() => check_all_or_nothing("init new", reads: ["rank new 2026-W01"]))
-}
-
-test "two commands at once act as if one ran after the other" with scenarios {
-  first = each("load db other.csv", "ask db --top 2 {in_january} --at-least 1")
-  change = each(Change.all)
-  with_store_for(change, () => check_concurrent(first, change.command, reads: reads))
-}
-
-test "a store that's being made doesn't look damaged" with scenarios {
-  (first, second) = each(("check new", "init new"), ("init new", "check new"))
-  with_january(() => check_concurrent(first, second, reads: ["check new"]))
-}
+pub const reads: List<Text> = [
+  "rank db 2026-W02", "rank db 2026-W03", "stretches db Ayr", "check db",
+]
 
 // Runs `command`, and `meanwhile` just before its file operation number `at`. Returns none if it
 // has fewer operations.
@@ -336,14 +287,3 @@ pub fn expect_skips(command: Str, input: Str, named: [Str], count: Str) {
 }
 
 pub const not_a_week = "isn't an ISO week, such as 2026-W05"
-
-test "a load that skips is kept whole or not at all, through faults or beside another"
-    with scenarios {
-  set_time_limit(120s)
-  command = "load db slip.csv --skip-bad"
-  rival = each(none, some("load db other.csv"))
-  with_january(() => match rival {
-    none => check_all_or_nothing(command, reads: reads)
-    some(other) => check_concurrent(command, other, reads: reads)
-  })
-}
