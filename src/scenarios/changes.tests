@@ -4,7 +4,7 @@ import ../main {
   Change, expect_output, files_of, header, in_january, reads, with_january, with_store_for,
 }
 
-test "the changes below try both ways of committing" with scenarios {
+test "the changes in these tests try both ways of committing" with scenarios {
   change = each(Change.all)
   with_store_for(change, () => {
     expect_output(change.command, "")
