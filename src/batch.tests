@@ -181,3 +181,18 @@ test "a cell is a ditto mark if it has a line break, and begins with one or with
     expect parse(text).0 == parse_row("Ayr,0001-W01,1")
   }
 }
+
+test "of a file's faults, a missing column shows at the first row, and a repeated one at the end" {
+  (text, line, words) = each(
+    ("station,station,week", 1, "repeats the column \"station\""),
+    ("week,week,value", 1, "no column \"station\""),
+    ("station,station,week\nAyr,Ayr,0001-W01", 1, "no column \"value\""),
+    ("station,week\nAyr,0001-W01\nBude", 1, "no column \"value\""),
+    ("station,week\nBude\nAyr,0001-W01", 2, "number of cells"),
+    ("station,week\nAyr,\"\nBude,\"", 2, "ditto mark"),
+    ("station,week,value,week\n,0001-W01,1,x", 2, "no name"),
+    ("station,week,value,week\nAyr,0001-W01,1,x\nAyr,0001-W01,2,x", 1, "repeats the column"),
+  )
+
+  expect parse(text) fails BadInput(bad) and bad.line == line and bad.message.contains(words)
+}
