@@ -3,12 +3,14 @@ import cli
 import io
 import system
 import unix { Stderr }
-import ./batch
+import ./bad_input { BadInput }
+import ./batch { Batch, Disagreement }
 import ./calendar
 import ./calendar { Period, WeekName }
 import ./cutoffs { Cutoff, Cutoffs }
 import ./database
 import ./input
+import ./parser { Parser }
 import ./question
 import ./question { Question }
 import ./report
@@ -104,7 +106,7 @@ fn load(folder: Path, file: cli.File?, options: Load) {
 }
 
 // Unlike `complain`, this fails if the line can't be written.
-fn name_skipped(bad: batch.BadInput) {
+fn name_skipped(bad: BadInput) {
   claim if succeeds { Stderr.write returned :done }
 
   if Stderr.write("{complaint(bad.text())}\n") is :failed(reason) {
@@ -154,10 +156,10 @@ fn Ask.periods(self) -> List<Period> {
 fn usage(message: LogLine) -> cli.Error { cli.invalid("neartop", message) }
 
 // Reads standard input if there's no file.
-fn read_batch(file: cli.File?, options: Load) -> (batch.Batch, Skipped?) {
+fn read_batch(file: cli.File?, options: Load) -> (Batch, Skipped?) {
   marks = options.missing.flat_map(it => it.named)
   notation = Notation { marks, allows_negative: options.allow_negative }
-  var parser = batch.Parser.new(notation, options.skip_bad)
+  var parser = Parser.new(notation, options.skip_bad)
   input.each_line(file?.path(), line => parser.add_line(line))
   parser.finish()
 }
@@ -170,8 +172,8 @@ fn main() -> u8 {
   run(options.command) catch e {
     return match e {
       cli.Error(error) => cli.report(error)
-      batch.BadInput(bad) => complain(refused, bad.text())
-      batch.Disagreement(rows) => complain(refused, rows.text())
+      BadInput(bad) => complain(refused, bad.text())
+      Disagreement(rows) => complain(refused, rows.text())
       database.AlreadyMade(_) => complain(refused, "that folder has a store already")
       report.UnknownStation(unknown) => complain(refused, "there's no station \"{unknown.name}\"")
       store.Problem(:no_store) => complain(refused, "that folder has no store; make one with init")

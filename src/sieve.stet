@@ -1,5 +1,6 @@
 // Sorts the rows of a load with --skip-bad into those that are kept and those that are skipped.
-import ./batch { BadInput, Batch, Disagreement, Row }
+import ./bad_input { BadInput }
+import ./batch { Batch, Disagreement, Row }
 import ./calendar { Week }
 import ./values { Value }
 

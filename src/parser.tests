@@ -1,3 +1,5 @@
+import ./batch { Disagreement }
+
 fn parse(text: Str, skips_bad: Bool = false) -> (Batch, Skipped?) {
   var parser = Parser.new(Notation { allows_negative: true }, skips_bad)
   for line in text.split('\n') { parser.add_line("{line}\n") }
