@@ -5,10 +5,9 @@ import ./bad_input { BadInput }
 import ./batch { Batch, Row }
 import ./calendar
 import ./calendar { Week }
+import ./header
 import ./sieve { Held, Sieve, Skipped }
 import ./values { Notation, Value }
-
-const needed_columns: List<Text> = ["station", "week", "value"]
 
 pub unique type Parser {
   notation: Notation,
@@ -19,7 +18,7 @@ pub unique type Parser {
 }
 
 pub fn Parser.new(take notation: Notation, skips_bad: Bool = false) -> Parser {
-  // `finish` refuses a repeated name if it's one that matters.
+  // `header.check` refuses a repeated name if it's one that matters.
   options = csv.Options {
     header_rules: csv.HeaderRules { duplicate_names: :first },
     max_row_bytes: system.no_limit,
@@ -34,14 +33,7 @@ pub fn Parser.add_line(edit self, line: [u8]) { @handle(@lines.add_line(line)) }
 
 pub fn Parser.finish(take self) -> (Batch, Skipped?) {
   @handle(@lines.end())
-  for column in needed_columns {
-    match @lines.names.count(name => name == column) {
-      0 => fail missing_column(column)
-      1 => {}
-      else => fail BadInput { line: 1, message: "the header repeats the column \"{column}\"" }
-    }
-  }
-
+  header.check(@lines.names)
   names = @positions.keys()
   held = take @skipping else return (Batch.new(names, take @weeks), none)
   (kept, skipped) = held.finish(names)
@@ -73,12 +65,7 @@ fn Parser.add_row(edit self) {
   (name, week_text, value_text) =
     (cell(@lines, "station"), cell(@lines, "week"), cell(@lines, "value"))
   (week, value) = read_row(@notation, line, name, week_text, value_text) catch bad {
-    // Skipping such a header would leave its rows to be read from the wrong columns.
-    if is_another_header(@lines.row, @lines.names) {
-      message = "a second header has station, week or value in another column; load each file alone"
-      fail BadInput { line, message }
-    }
-
+    header.refuse_second(@lines.names, @lines.row, line)
     edit skipping = @skipping else fail bad
     return skipping.skip(bad)
   }
@@ -103,16 +90,6 @@ fn refuse_ditto_marks(cells: [Text], line: Int) {
   }
 }
 
-// Whether `cells` name all the needed columns, and not all in the places that `header` gives them.
-fn is_another_header(cells: [Text], header: [Text]) -> Bool {
-  needed_columns.all(column => cells.any(text => as_name(text) == column))
-    and needed_columns.any(
-      column => header.find(column) is some(at) and as_name(cells[at]) != column
-    )
-}
-
-fn as_name(text: Str) -> Str { text.trim().trim_prefix("\u{feff}").trim() }
-
 // Fails if the row is bad in itself, whatever the other rows say.
 fn read_row(
   notation: Notation,
@@ -132,9 +109,5 @@ fn read_row(
 }
 
 fn cell(lines: csv.LineReader, column: Str) -> Str {
-  (lines.get(column) else fail missing_column(column)).trim()
-}
-
-fn missing_column(column: Str) -> BadInput {
-  BadInput { line: 1, message: "the header has no column \"{column}\"" }
+  lines.row[header.position_of(lines.names, column)].trim()
 }
