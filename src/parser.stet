@@ -5,6 +5,7 @@ import ./bad_input { BadInput }
 import ./batch { Batch, Row }
 import ./calendar
 import ./calendar { Week }
+import ./ditto
 import ./header
 import ./sieve { Held, Sieve, Skipped }
 import ./values { Notation, Value }
@@ -41,25 +42,16 @@ pub fn Parser.finish(take self) -> (Batch, Skipped?) {
 }
 
 fn Parser.handle(edit self, result: csv.LineResult) {
+  ditto.refuse_marks(@lines, result)
   match result {
     :row => @add_row()
     :need_input => {}
-    :invalid(kind) => {
-      // Ditto marks in different columns leave a row with too many cells, or too few.
-      if kind is :wrong_cell_count {
-        // If its quotes are broken too, it has no cells to look at.
-        rows = csv.rows(@lines.raw_lines().utf8_lossy(), ',') catch csv.ParseError(_) { [] }
-        for cells in rows { refuse_ditto_marks(cells, @lines.line) }
-      }
-
-      fail BadInput { line: @lines.error_line(), message: "{kind.message()}" }
-    }
+    :invalid(kind) => fail BadInput { line: @lines.error_line(), message: "{kind.message()}" }
   }
 }
 
 fn Parser.add_row(edit self) {
   line = @lines.line
-  refuse_ditto_marks(@lines.row, line)
 
   // A missing column is the header's fault, so it's never skipped.
   (name, week_text, value_text) =
@@ -76,17 +68,6 @@ fn Parser.add_row(edit self) {
     skipping.hold(week, Held { line, station, value })
   } else {
     @weeks.get_or_insert(week, []).push(Row { station, value })
-  }
-}
-
-// A ditto mark is a quote that's alone in its cell. CSV takes all that's between two as one cell,
-// which begins with the comma or the line break after the first.
-fn refuse_ditto_marks(cells: [Text], line: Int) {
-  for text in cells {
-    if text.get(0) is some(',' | '\n' | '\r') and (text.has('\n') or text.has('\r')) {
-      message = "a quote that looks like a ditto mark joins this row to the lines after it"
-      fail BadInput { line, message }
-    }
   }
 }
 
