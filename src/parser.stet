@@ -13,9 +13,8 @@ import ./values { Notation, Value }
 pub unique type Parser {
   notation: Notation,
   lines: csv.LineReader,
-  positions: Map<Text, Size> = Map(),
-  weeks: Map<Week, List<Row>> = Map(),
-  skipping: Sieve?,  // If bad rows are skipped, the rows go here and not to `weeks`.
+  positions: Map<Text, Size> = Map(),  // Stations are numbered in the order of their first rows.
+  rows: Rows,
 }
 
 pub fn Parser.new(take notation: Notation, skips_bad: Bool = false) -> Parser {
@@ -25,8 +24,8 @@ pub fn Parser.new(take notation: Notation, skips_bad: Bool = false) -> Parser {
     max_row_bytes: system.no_limit,
   }
 
-  skipping = if skips_bad { some(Sieve.new()) } else { none }
-  Parser { notation, lines: csv.named_line_reader_with(options), skipping }
+  rows: Rows = if skips_bad { :sieved(Sieve.new()) } else { :plain(Map()) }
+  Parser { notation, lines: csv.named_line_reader_with(options), rows }
 }
 
 // `line` includes its line ending.
@@ -35,10 +34,7 @@ pub fn Parser.add_line(edit self, line: [u8]) { @handle(@lines.add_line(line)) }
 pub fn Parser.finish(take self) -> (Batch, Skipped?) {
   @handle(@lines.end())
   header.check(@lines.names)
-  names = @positions.keys()
-  held = take @skipping else return (Batch.new(names, take @weeks), none)
-  (kept, skipped) = held.finish(names)
-  (kept, skipped)
+  (take @rows).finish(@positions.keys())
 }
 
 fn Parser.handle(edit self, result: csv.LineResult) {
@@ -58,17 +54,12 @@ fn Parser.add_row(edit self) {
     (cell(@lines, "station"), cell(@lines, "week"), cell(@lines, "value"))
   (week, value) = read_row(@notation, line, name, week_text, value_text) catch bad {
     header.refuse_second(@lines.names, @lines.row, line)
-    edit skipping = @skipping else fail bad
-    return skipping.skip(bad)
+    return @rows.add_bad(bad)
   }
 
   next_position = @positions.size
   station = @positions.get_or_insert(name, next_position)
-  if edit @skipping is some(skipping) {
-    skipping.hold(week, Held { line, station, value })
-  } else {
-    @weeks.get_or_insert(week, []).push(Row { station, value })
-  }
+  @rows.add(line, week, Row { station, value })
 }
 
 // Fails if the row is bad in itself, whatever the other rows say.
@@ -91,4 +82,33 @@ fn read_row(
 
 fn cell(lines: csv.LineReader, column: Str) -> Str {
   lines.row[header.position_of(lines.names, column)].trim()
+}
+
+// The rows so far. A plain load never names a sound row's line, so it saves the memory for that.
+type Rows = plain(Map<Week, List<Row>>) | sieved(Sieve)
+
+fn Rows.add(edit self, line: Int, week: Week, row: Row) {
+  match edit self {
+    :plain(weeks) => weeks.get_or_insert(week, []).push(row)
+    :sieved(sieve) => sieve.hold(week, Held { line, station: row.station, value: row.value })
+  }
+}
+
+fn Rows.add_bad(edit self, take bad: BadInput) {
+  match edit self {
+    :plain(_) => fail bad
+    :sieved(sieve) => sieve.skip(bad)
+  }
+}
+
+fn Rows.finish(take self, take names: List<Text>) -> (Batch, Skipped?) {
+  proved require names.all_distinct(name => name)
+
+  match take self {
+    :plain(weeks) => (Batch.new(names, weeks), none)
+    :sieved(sieve) => {
+      (kept, skipped) = sieve.finish(names)
+      (kept, skipped)
+    }
+  }
 }
