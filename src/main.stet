@@ -91,17 +91,17 @@ fn run(command: Command) {
 // Skipped rows are named first, so that no crash can leave a load kept and its skips untold.
 fn load(folder: Path, file: cli.File?, options: Load) {
   claim before database.load(_, _) {
-    last read_batch returned (_, left_out)
-      and every bad in left_out?.rows else [] { name_skipped(bad) returned _ }
+    last read_batch returned (_, skipped)
+      and every bad in skipped?.rows else [] { name_skipped(bad) returned _ }
   }
 
   // The store is found first, since another may take its place while the rows are read.
   found = store.find(folder)
-  (rows, skipping) = read_batch(file, options)
-  for bad in skipping?.rows else [] { name_skipped(bad) }
-  database.load(found else store.get(folder), rows)
-  if skipping is some(skipped) {
-    io.print_error("skipped {skipped.rows.size} of {skipped.out_of} rows")
+  (batch, skipped) = read_batch(file, options)
+  for bad in skipped?.rows else [] { name_skipped(bad) }
+  database.load(found else store.get(folder), batch)
+  if skipped is some(Skipped { rows, out_of }) {
+    io.print_error("skipped {rows.size} of {out_of} rows")
   }
 }
 
