@@ -123,26 +123,10 @@ fn ask(folder: Path, options: Ask) {
 }
 
 fn Ask.question(self) -> (Question, Layout) {
-  in_years = @in_years else return (Question.together(@top, @periods(), @at_least), :together)
-  if @season is none { fail usage("--in-years needs --season") }
-  seasons = @periods()
-  years = @years else panic("a season has its years")
-  (Question.year_by_year(@top, seasons, @at_least, in_years.threshold), :year_by_year(years.first))
-}
-
-// The plain period, or each year's season.
-fn Ask.periods(self) -> List<Period> {
   match (@from, @to, @season, @years) {
-    (some(from), some(to), none, none) => {
-      if from.week > to.week { fail usage("--from is after --to") }
-      [Period { first: from.week, last: to.week }]
-    }
-    (none, none, some(season), some(years)) => {
-      if not season.can_start() { fail usage("--season can't start at W53") }
-      if years.first > years.last { fail usage("--years are in reverse order") }
-      if not season.fits(years) { fail usage("the last season would run past 9999-W52") }
-      season.periods(years)
-    }
+    (_, _, none, _) if @in_years is not none => fail usage("--in-years needs --season")
+    (some(from), some(to), none, none) => @about_period(from, to)
+    (none, none, some(season), some(years)) => @about_seasons(season, years)
     (none, none, none, none) =>
       fail usage("a period is needed: give --from and --to, or --season and --years")
     (some(_), none, none, none) => fail usage("--to is needed")
@@ -151,6 +135,20 @@ fn Ask.periods(self) -> List<Period> {
     (none, none, none, some(_)) => fail usage("--years needs --season")
     else => fail usage("--season and --years can't be mixed with --from or --to")
   }
+}
+
+fn Ask.about_period(self, from: WeekName, to: WeekName) -> (Question, Layout) {
+  if from.week > to.week { fail usage("--from is after --to") }
+  (Question.together(@top, [Period { first: from.week, last: to.week }], @at_least), :together)
+}
+
+fn Ask.about_seasons(self, season: Season, years: Years) -> (Question, Layout) {
+  if not season.can_start() { fail usage("--season can't start at W53") }
+  if years.first > years.last { fail usage("--years are in reverse order") }
+  if not season.fits(years) { fail usage("the last season would run past 9999-W52") }
+  seasons = season.periods(years)
+  in_years = @in_years else return (Question.together(@top, seasons, @at_least), :together)
+  (Question.year_by_year(@top, seasons, @at_least, in_years.threshold), :year_by_year(years.first))
 }
 
 fn usage(message: LogLine) -> cli.Error { cli.invalid("neartop", message) }

@@ -212,6 +212,8 @@ test "a period that makes no sense is refused, before the store is looked for" w
     ("--season W52..W01 --years 9998..9999", "past 9999-W52"),
     ("{in_january} --in-years 1", "--in-years needs --season"),
     ("--years 2020 --in-years 1", "--in-years needs --season"),
+    ("--in-years 1", "--in-years needs --season"),
+    ("--from 2020-W02 --to 2020-W01 --in-years 1", "--in-years needs --season"),
     ("--season W23 --in-years 1", "--season needs --years"),
     ("{in_winter} {in_january} --in-years 1", "can't be mixed"),
     ("{in_winter} --in-years 0", "or a number of years"),
