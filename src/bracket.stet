@@ -36,8 +36,8 @@ pub fn Bounds.narrow(edit self, counts: Bool) {
 }
 
 // Whether the bracket is right about the weeks in which the station is inside the cutoff `top`.
-pub spec fn Bracket.encloses(self, contents: Contents, top: Int, period: Stretches) -> Bool {
-  every week in period.weeks() { @is_right_about(week, contents, top) }
+pub spec fn Bracket.encloses(self, contents: Contents, top: Int, scope: Stretches) -> Bool {
+  every week in scope.weeks() { @is_right_about(week, contents, top) }
 }
 
 pub spec fn Bracket.is_right_about(self, week: Int, contents: Contents, top: Int) -> Bool {
@@ -45,9 +45,9 @@ pub spec fn Bracket.is_right_about(self, week: Int, contents: Contents, top: Int
 }
 
 // Whether the bracket settles every week that any stored cutoff could settle.
-pub spec fn Bracket.is_tight(self, contents: Contents, top: Int, period: Stretches) -> Bool {
+pub spec fn Bracket.is_tight(self, contents: Contents, top: Int, scope: Stretches) -> Bool {
   every cutoff in contents.settings.cutoffs {
-    every week in period.weeks() {
+    every week in scope.weeks() {
       if contents.is_inside(@station, cutoff, week) {
         cutoff > top or @inner.holds(week)
       } else {
@@ -57,18 +57,18 @@ pub spec fn Bracket.is_tight(self, contents: Contents, top: Int, period: Stretch
   }
 }
 
-pub fn Bracket.bounds(self, period: Stretches) -> Bounds {
-  claim result.least == period.weeks().count(week => @inner.holds(week))
-  claim result.most == period.weeks().count(week => @outer.holds(week))
+pub fn Bracket.bounds(self, scope: Stretches) -> Bounds {
+  claim result.least == scope.weeks().count(week => @inner.holds(week))
+  claim result.most == scope.weeks().count(week => @outer.holds(week))
 
-  Bounds { least: @inner.count_shared(period), most: @outer.count_shared(period) }
+  Bounds { least: @inner.count_shared(scope), most: @outer.count_shared(scope) }
 }
 
 // What the stored stretches alone say of a contest.
 pub spec fn Bracket.stored_verdict(self, contest: Contest) -> Verdict {
-  if contest.period.weeks().count(week => @inner.holds(week)) >= contest.needed {
+  if contest.scope.weeks().count(week => @inner.holds(week)) >= contest.needed {
     :accepted
-  } else if contest.period.weeks().count(week => @outer.holds(week)) < contest.needed {
+  } else if contest.scope.weeks().count(week => @outer.holds(week)) < contest.needed {
     :rejected
   } else {
     :undecided
@@ -76,19 +76,19 @@ pub spec fn Bracket.stored_verdict(self, contest: Contest) -> Verdict {
 }
 
 // Whether only a rerank can tell if the week qualifies.
-pub spec fn Bracket.is_open(self, period: Stretches, week: Int) -> Bool {
-  period.holds(week) and @outer.holds(week) and not @inner.holds(week)
+pub spec fn Bracket.is_open(self, scope: Stretches, week: Int) -> Bool {
+  scope.holds(week) and @outer.holds(week) and not @inner.holds(week)
 }
 
 // The weeks that only a rerank can settle.
-spec fn Bracket.open_in(self, period: Stretches) -> List<Int> {
-  period.weeks().filter(week => @outer.holds(week)).filter(week => not @inner.holds(week))
+spec fn Bracket.open_in(self, scope: Stretches) -> List<Int> {
+  scope.weeks().filter(week => @outer.holds(week)).filter(week => not @inner.holds(week))
 }
 
-fn Bracket.open_weeks(self, period: Stretches) -> List<Week> {
-  claim result == @open_in(period)
+fn Bracket.open_weeks(self, scope: Stretches) -> List<Week> {
+  claim result == @open_in(scope)
 
-  possible = @outer.shared_weeks(period)
+  possible = @outer.shared_weeks(scope)
   var open = List<Week>()
   for week in possible {
     if not @inner.has(week) { open.push(week) }
@@ -98,8 +98,8 @@ fn Bracket.open_weeks(self, period: Stretches) -> List<Week> {
 }
 
 // The open weeks that haven't been reranked.
-spec fn Bracket.unknown_in(self, period: Stretches, reranker: Reranker) -> List<Int> {
-  @open_in(period).filter(week => Week.of(week) is some(valid) and not reranker.done.has(valid))
+spec fn Bracket.unknown_in(self, scope: Stretches, reranker: Reranker) -> List<Int> {
+  @open_in(scope).filter(week => Week.of(week) is some(valid) and not reranker.done.has(valid))
 }
 
 // The stored bounds, narrowed by the weeks that were reranked already, which cost nothing. It stops
@@ -109,47 +109,47 @@ pub fn Bracket.known_bounds(self, contest: Contest, reranker: Reranker) -> Bound
   claim @stored_verdict(contest) is :undecided
     or result.verdict(contest.needed) == @stored_verdict(contest)
   claim every contents: Contents {
-    if reranker.agrees(contents) and @encloses(contents, top, contest.period) {
-      result.least <= contents.count_inside(@station, top, contest.period) <= result.most
+    if reranker.agrees(contents) and @encloses(contents, top, contest.scope) {
+      result.least <= contents.count_inside(@station, top, contest.scope) <= result.most
     }
   }
 
   // If they don't settle it, it has used them all.
   claim if result.verdict(contest.needed) is :undecided {
     every contents: Contents {
-      if reranker.agrees(contents) and @encloses(contents, top, contest.period) {
-        result.most == result.least + @unknown_in(contest.period, reranker).size
-          and result.least + @unknown_in(contest.period, reranker)
+      if reranker.agrees(contents) and @encloses(contents, top, contest.scope) {
+        result.most == result.least + @unknown_in(contest.scope, reranker).size
+          and result.least + @unknown_in(contest.scope, reranker)
               .count(week => contents.is_inside(@station, top, week))
-            == contents.count_inside(@station, top, contest.period)
+            == contents.count_inside(@station, top, contest.scope)
       }
     }
   }
 
-  var bounds = @bounds(contest.period)
+  var bounds = @bounds(contest.scope)
   prove every contents: Contents {
-    if @encloses(contents, top, contest.period) {
-      bounds.most == bounds.least + @open_in(contest.period).size
+    if @encloses(contents, top, contest.scope) {
+      bounds.most == bounds.least + @open_in(contest.scope).size
         and bounds.least
-            + @open_in(contest.period).count(week => contents.is_inside(@station, top, week))
-          == contents.count_inside(@station, top, contest.period)
+            + @open_in(contest.scope).count(week => contents.is_inside(@station, top, week))
+          == contents.count_inside(@station, top, contest.scope)
     }
   } by {
-    open_weeks_make_up_the_gap(self, contest.period.weeks(), contents, top)
+    open_weeks_make_up_the_gap(self, contest.scope.weeks(), contents, top)
   }
 
   if bounds.verdict(contest.needed) is not :undecided { return bounds }
-  open = @open_weeks(contest.period)
+  open = @open_weeks(contest.scope)
   spec var skipped = List<Week>()
   for at, week in open {
     invariant skipped == open[..at].filter(it => not reranker.done.has(it))
     invariant every contents: Contents {
-      if reranker.agrees(contents) and @encloses(contents, top, contest.period) {
+      if reranker.agrees(contents) and @encloses(contents, top, contest.scope) {
         bounds.most == bounds.least + skipped.size + open.size - at
           and bounds.least
               + skipped.count(it => contents.is_inside(@station, top, it))
               + open[at..].count(it => contents.is_inside(@station, top, it))
-            == contents.count_inside(@station, top, contest.period)
+            == contents.count_inside(@station, top, contest.scope)
       }
     }
 
@@ -164,7 +164,7 @@ pub fn Bracket.known_bounds(self, contest: Contest, reranker: Reranker) -> Bound
 
   // The weeks that it skipped are those that `wins` may go on to rerank.
   prove if bounds.verdict(contest.needed) is :undecided {
-    skipped == @unknown_in(contest.period, reranker)
+    skipped == @unknown_in(contest.scope, reranker)
   }
 
   bounds
@@ -179,7 +179,7 @@ pub fn Bracket.wins(self, contest: Contest, snapshot: Snapshot, edit reranker: R
   }
 
   claim before database.read_ranking(_, week) {
-    @is_open(contest.period, week) and @stored_verdict(contest) is :undecided
+    @is_open(contest.scope, week) and @stored_verdict(contest) is :undecided
   }
 
   claim if succeeds and result { @stored_verdict(contest) is not :rejected }
@@ -188,25 +188,25 @@ pub fn Bracket.wins(self, contest: Contest, snapshot: Snapshot, edit reranker: R
     if succeeds
         and database.reads_agree(contents)
         and (old reranker).agrees(contents)
-        and @encloses(contents, top, contest.period) {
+        and @encloses(contents, top, contest.scope) {
       reranker.agrees(contents) and result == contest.is_won_by(contents, @station, top)
     }
   }
 
   var bounds = @known_bounds(contest, reranker)
   if bounds.verdict(contest.needed) is :undecided {
-    unknown = @open_weeks(contest.period).filter(week => not reranker.done.has(week))
+    unknown = @open_weeks(contest.scope).filter(week => not reranker.done.has(week))
     for at, week in unknown {
-      invariant unknown.all(later => @is_open(contest.period, later))
+      invariant unknown.all(later => @is_open(contest.scope, later))
       invariant reranker.accounts_for_reads(old reranker)
       invariant every contents: Contents {
         if database.reads_agree(contents)
             and (old reranker).agrees(contents)
-            and @encloses(contents, top, contest.period) {
+            and @encloses(contents, top, contest.scope) {
           reranker.agrees(contents)
             and bounds.least
                 + unknown[at..].count(later => contents.is_inside(@station, top, later))
-              == contents.count_inside(@station, top, contest.period)
+              == contents.count_inside(@station, top, contest.scope)
             and bounds.most == bounds.least + unknown.size - at
         }
       }
@@ -219,10 +219,10 @@ pub fn Bracket.wins(self, contest: Contest, snapshot: Snapshot, edit reranker: R
   bounds.verdict(contest.needed) is :accepted
 }
 
-// The station's qualifying weeks in the period. It reranks the open ones.
+// The station's qualifying weeks in the scope. It reranks the open ones.
 pub fn Bracket.qualifying_weeks(
   self,
-  period: Stretches,
+  scope: Stretches,
   snapshot: Snapshot,
   edit reranker: Reranker,
 ) -> Stretches {
@@ -232,20 +232,20 @@ pub fn Bracket.qualifying_weeks(
     not (old reranker).done.has(week) and database.read_ranking(week: week) never returned _
   }
 
-  claim before database.read_ranking(_, week) { @is_open(period, week) }
+  claim before database.read_ranking(_, week) { @is_open(scope, week) }
   claim every contents: Contents {
     if succeeds
         and database.reads_agree(contents)
         and (old reranker).agrees(contents)
-        and @encloses(contents, top, period) {
-      reranker.agrees(contents) and contents.has_weeks(@station, top, period, result)
+        and @encloses(contents, top, scope) {
+      reranker.agrees(contents) and contents.has_weeks(@station, top, scope, result)
     }
   }
 
   var qualifying = Stretches.new()
-  possible = @outer.shared_weeks(period)
+  possible = @outer.shared_weeks(scope)
   prove every week: Week {
-    possible.has(week) == (period.holds(week) and @outer.holds(week))
+    possible.has(week) == (scope.holds(week) and @outer.holds(week))
   }
 
   for at, week in possible {
@@ -253,7 +253,7 @@ pub fn Bracket.qualifying_weeks(
     invariant every contents: Contents {
       if database.reads_agree(contents)
           and (old reranker).agrees(contents)
-          and @encloses(contents, top, period) {
+          and @encloses(contents, top, scope) {
         reranker.agrees(contents) and every other: Week {
           qualifying.holds(other)
             == (possible[..at].has(other) and contents.is_inside(@station, top, other))

@@ -39,7 +39,7 @@ fn bracket_of(history: [Standing]) -> Bracket {
   Bracket { station: 0, inner, outer }
 }
 
-fn period_of(history: [Standing]) -> Stretches {
+fn scope_of(history: [Standing]) -> Stretches {
   Stretches.of([Period { first: 0, last: history.size - 1 }])
 }
 
@@ -52,7 +52,7 @@ fn settle(
 ) -> (Bool, List<Week>) {
   var reranker = Reranker.new(1)
   for week in reranked { _ = reranker.is_inside(snapshot, 0, week) }
-  contest = Contest { period: period_of(history), needed }
+  contest = Contest { scope: scope_of(history), needed }
   qualifies = bracket_of(history).wins(contest, snapshot, edit reranker)
   (qualifies, copy reranker.weeks()[reranked.size..])
 }
@@ -75,7 +75,7 @@ test "the weeks that were reranked already narrow the bounds, and no other is re
   snapshot = store_of(history)
   var reranker = Reranker.new(1)
   for week in [2, 1] { _ = reranker.is_inside(snapshot, 0, week) }
-  contest = Contest { period: period_of(history), needed: 3 }
+  contest = Contest { scope: scope_of(history), needed: 3 }
   expect bracket_of(history).known_bounds(contest, reranker) == Bounds { least: 2, most: 4 }
 }
 
@@ -95,7 +95,7 @@ test "a week is asked about only while it could change the verdict" (history: Hi
 test "listing asks only about the open weeks" {
   history: List<Standing> = [:sure_in, :open_in, :open_out, :sure_out, :sure_in]
   var reranker = Reranker.new(1)
-  weeks = bracket_of(history).qualifying_weeks(period_of(history), store_of(history), edit reranker)
+  weeks = bracket_of(history).qualifying_weeks(scope_of(history), store_of(history), edit reranker)
   expect "{weeks}" == "0001-W01..0001-W02 0001-W05"
   expect reranker.weeks() == [1, 2]
 }

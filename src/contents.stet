@@ -19,20 +19,20 @@ pub spec fn Contents.is_inside(self, station: Int, cutoff: Int, week: Int) -> Bo
   @ranking(week).is_inside(station, cutoff)
 }
 
-pub spec fn Contents.count_inside(self, station: Int, cutoff: Int, period: Stretches) -> Int {
-  period.weeks().count(week => @is_inside(station, cutoff, week))
+pub spec fn Contents.count_inside(self, station: Int, cutoff: Int, scope: Stretches) -> Int {
+  scope.weeks().count(week => @is_inside(station, cutoff, week))
 }
 
-// Whether `weeks` are just those of the period in which the station is inside the cutoff.
+// Whether `weeks` are just those of the scope in which the station is inside the cutoff.
 pub spec fn Contents.has_weeks(
   self,
   station: Int,
   cutoff: Int,
-  period: Stretches,
+  scope: Stretches,
   weeks: Stretches,
 ) -> Bool {
   every week: Week {
-    weeks.holds(week) == (period.holds(week) and @is_inside(station, cutoff, week))
+    weeks.holds(week) == (scope.holds(week) and @is_inside(station, cutoff, week))
   }
 }
 

@@ -69,13 +69,13 @@ spec fn Question.admits(self, contents: Contents, station: Int) -> Bool {
 }
 
 spec fn Question.asks_about(self, week: Int) -> Bool {
-  any contest in @contests { contest.period.holds(week) }
+  any contest in @contests { contest.scope.holds(week) }
 }
 
 spec fn Question.is_bracketed_tightly(self, bracket: Bracket) -> Bool {
   every contents: Contents {
     if database.reads_agree(contents) {
-      every contest in @contests { bracket.is_tight(contents, @top, contest.period) }
+      every contest in @contests { bracket.is_tight(contents, @top, contest.scope) }
     }
   }
 }

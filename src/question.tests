@@ -282,7 +282,7 @@ fn model_bounds(
   (least, most)
 }
 
-test "a week in a gap of the period never counts, and is never reranked" {
+test "a week between the periods never counts, and is never reranked" {
   // a needs week 63, and b needs 60 and 62. Week 61 would have made b a winner.
   periods = [Period { first: 60, last: 60 }, Period { first: 62, last: 63 }]
   question = Question.together(2, periods, :count(3))

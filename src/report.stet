@@ -73,7 +73,7 @@ pub fn winners(answer: Answer, lists_weeks: Bool, layout: Layout) -> Text {
 pub fn explanation(question: Question, answer: Answer, layout: Layout) -> Text {
   needs = match layout {
     :together =>
-      "weeks: {question.contests[0].needed} needed of {question.contests[0].period.size()}"
+      "weeks: {question.contests[0].needed} needed of {question.contests[0].scope.size()}"
     :year_by_year(_) => "seasons: {question.needed} needed of {question.contests.size}"
   }
 

@@ -30,13 +30,13 @@ pub spec fn are_won(
     })
     and every win in wins {
       win.contest < contests.size
-        and contents.has_weeks(station, top, contests[win.contest].period, win.weeks)
+        and contents.has_weeks(station, top, contests[win.contest].scope, win.weeks)
     }
 }
 
 // Whether the bracket is right about the weeks of every contest.
 pub spec fn encloses(bracket: Bracket, contests: [Contest], contents: Contents, top: Int) -> Bool {
-  every contest in contests { bracket.encloses(contents, top, contest.period) }
+  every contest in contests { bracket.encloses(contents, top, contest.scope) }
 }
 
 // The least and the most contests that the station can win, by its stored stretches alone.
@@ -52,7 +52,7 @@ pub fn stored_bounds(bracket: Bracket, contests: [Contest]) -> Bounds {
         + contests.size
         - at
 
-    verdict = bracket.bounds(contest.period).verdict(contest.needed)
+    verdict = bracket.bounds(contest.scope).verdict(contest.needed)
     if verdict is not :undecided { bounds.narrow(verdict is :accepted) }
   }
 
@@ -77,7 +77,7 @@ pub fn wins_enough(
   // It reads nothing for a station, or in a contest, that the stored stretches settle.
   claim before database.read_ranking(_, week) {
     stored_bounds(bracket, contests).verdict(needed) is :undecided and any contest in contests {
-      bracket.is_open(contest.period, week) and bracket.stored_verdict(contest) is :undecided
+      bracket.is_open(contest.scope, week) and bracket.stored_verdict(contest) is :undecided
     }
   }
 
@@ -152,7 +152,7 @@ pub fn list_wins(
 
   claim before database.read_ranking(_, week) {
     any contest in contests {
-      bracket.is_open(contest.period, week)
+      bracket.is_open(contest.scope, week)
         and (has_won_all or bracket.stored_verdict(contest) is not :rejected)
     }
   }
@@ -173,7 +173,7 @@ pub fn list_wins(
     invariant reranker.accounts_for_reads(old reranker)
 
     if has_won_all or bracket.wins(contest, snapshot, edit reranker) {
-      weeks = bracket.qualifying_weeks(contest.period, snapshot, edit reranker)
+      weeks = bracket.qualifying_weeks(contest.scope, snapshot, edit reranker)
       wins.push(Win { contest: at, weeks })
     }
   }

@@ -1,4 +1,5 @@
-// How much of a period a station has to qualify in, or how many of the years it has to win.
+// How many of a contest's weeks a station has to qualify in, or how many of the years it has to
+// win.
 
 pub type Positive = Int where it >= 1
 

@@ -103,7 +103,7 @@ test "a question that makes no sense is refused" with scenarios {
   })
 }
 
-test "the seasons together make up one period" with scenarios {
+test "the seasons together make up one contest" with scenarios {
   with_winters(() => {
     command = "ask db --top 2 {in_winter} --at-least 3/5"
     found = run_command("{command} --explain")
@@ -191,7 +191,8 @@ test "every year of the calendar can be asked about, and has four digits" with s
   })
 }
 
-test "a period that makes no sense is refused, before the store is looked for" with scenarios {
+test "a period or a season that makes no sense is refused, before the store is looked for"
+    with scenarios {
   (options, message) = each(
     ("", "a period is needed"),
     ("--from 2020-W01", "--to is needed"),
