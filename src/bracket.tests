@@ -25,8 +25,8 @@ fn store_of(history: [Standing]) -> Snapshot {
   }
 
   database.init("db", Settings { order: :lowest, cutoffs: [any_rank] })
-  database.load(store.get("db"), Batch.new(["Ayr"], weeks))
-  store.open("db")
+  database.load(store.open_to_change("db"), Batch.new(["Ayr"], weeks))
+  store.open_to_read("db")
 }
 
 fn bracket_of(history: [Standing]) -> Bracket {

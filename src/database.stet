@@ -101,7 +101,7 @@ pub fn init(folder: Path, settings: Settings) {
 
 // Replaces all the stretches with those of `cutoffs`, worked out from the readings.
 pub fn reindex(folder: Path, cutoffs: List<Cutoff>) {
-  store.get(folder)
+  store.open_to_change(folder)
     .change((edit transaction) => rebuild(edit transaction, cutoffs), replaces_pages: true)
 }
 

@@ -9,7 +9,7 @@ with Fs, Disk, FileInfo, FileControl = FakeDisk.new()
 fn load_one_reading(value: Value?, week: Week = 0) {
   var weeks = Map<Week, List<Row>>()
   weeks[week] = [Row { station: 0, value }]
-  load(store.get("db"), Batch.new(["Ayr"], weeks))
+  load(store.open_to_change("db"), Batch.new(["Ayr"], weeks))
 }
 
 fn make_store() {
@@ -21,23 +21,23 @@ test "check finds stretches that don't match the readings, and reindex mends the
   make_store()
   load_one_reading(7, week: 200)
   lost: store.Key = each(:readings(0), :page(1, 0), :readings(200), :page(any_rank, 3))
-  store.get("db").change((edit transaction) => transaction.remove(lost))
-  expect check(store.open("db")) fails store.Problem.damaged(_)
+  store.open_to_change("db").change((edit transaction) => transaction.remove(lost))
+  expect check(store.open_to_read("db")) fails store.Problem.damaged(_)
   reindex("db", [1, any_rank])
-  expect check(store.open("db")).stations == 1
+  expect check(store.open_to_read("db")).stations == 1
 }
 
 test "withdrawing a week's last reading leaves no blocks for it" {
   make_store()
   load_one_reading(none)
-  expect store.open("db").keys() == [:settings, :stations]
+  expect store.open_to_read("db").keys() == [:settings, :stations]
 }
 
 test "reindex leaves no pages of a cutoff that it drops, in any span" {
   make_store()
   load_one_reading(7, week: 200)
   reindex("db", [2, any_rank])
-  pages = store.open("db").keys().filter(key => key is :page(_, _))
+  pages = store.open_to_read("db").keys().filter(key => key is :page(_, _))
   expect Set.of(pages)
     == Set.of([store.Key.page(2, 0), :page(any_rank, 0), :page(2, 3), :page(any_rank, 3)])
 }
@@ -54,7 +54,7 @@ fn Damage.done_to(self, whole: [u8], at: Size) -> List<u8> {
 
 // Whether all that the stretches are worked out from can still be read.
 fn has_its_readings(weeks: [Week]) -> Bool {
-  snapshot = store.open("db")
+  snapshot = store.open_to_read("db")
   {
     _ = read_settings(snapshot)
     _ = read_names(snapshot)
@@ -68,14 +68,14 @@ fn has_its_readings(weeks: [Week]) -> Bool {
 
 fn reindex_and_check() -> Summary {
   reindex("db", [1, any_rank])
-  check(store.open("db"))
+  check(store.open_to_read("db"))
 }
 
 test "whatever the damage, reindex mends the store exactly when only stretches were lost" {
   (damage, has_backup) = (each(Damage.all), each(false, true))
   make_store()
   load_one_reading(7, week: 200)
-  sound = check(store.open("db"))
+  sound = check(store.open_to_read("db"))
   (manifest, blocks) = (io.read("db/manifest"), io.read("db/blocks.0"))
   for at in 0..blocks.size {
     io.save("db/manifest", manifest)

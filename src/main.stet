@@ -81,10 +81,10 @@ fn run(command: Command) {
       database.init(folder.path(), Settings { order: init.leaders, cutoffs: init.cutoffs.stored() })
     :load(folder, file, options) => load(folder.path(), file, options)
     :ask(folder, options) => ask(folder.path(), options)
-    :rank(folder, name) => print(report.ranks(store.open(folder.path()), name.week))
-    :stretches(folder, name) => print(report.stretches(store.open(folder.path()), name))
+    :rank(folder, name) => print(report.ranks(store.open_to_read(folder.path()), name.week))
+    :stretches(folder, name) => print(report.stretches(store.open_to_read(folder.path()), name))
     :reindex(folder, chosen) => database.reindex(folder.path(), chosen.stored())
-    :check(folder) => print(report.summary(database.check(store.open(folder.path()))))
+    :check(folder) => print(report.summary(database.check(store.open_to_read(folder.path()))))
   }
 }
 
@@ -95,11 +95,11 @@ fn load(folder: Path, file: cli.File?, options: Load) {
       and every bad in skipped?.rows else [] { name_skipped(bad) returned _ }
   }
 
-  // The store is found first, since another may take its place while the rows are read.
-  found = store.find(folder)
+  // The store is opened first, since another may take its place while the rows are read.
+  opened = store.try_open_to_change(folder)
   (batch, skipped) = read_batch(file, options)
   for bad in skipped?.rows else [] { name_skipped(bad) }
-  database.load(found else store.get(folder), batch)
+  database.load(opened else store.open_to_change(folder), batch)
   if skipped is some(Skipped { rows, out_of }) {
     io.print_error("skipped {rows.size} of {out_of} rows")
   }
@@ -117,7 +117,7 @@ fn name_skipped(bad: BadInput) {
 fn ask(folder: Path, options: Ask) {
   (asked, layout) = options.question()
   lists_weeks = not options.names_only
-  answer = question.answer(store.open(folder), asked, lists_weeks)
+  answer = question.answer(store.open_to_read(folder), asked, lists_weeks)
   print(report.winners(answer, lists_weeks, layout))
   if options.explain { io.print_error(report.explanation(asked, answer, layout)) }
 }

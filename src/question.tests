@@ -39,7 +39,7 @@ fn load(entries: [Entry]) {
     weeks.get_or_insert(entry.week, []).push(Row { station: entry.station, value })
   }
 
-  database.load(store.get("db"), Batch.new(names, weeks))
+  database.load(store.open_to_change("db"), Batch.new(names, weeks))
 }
 
 fn init(order: Order, chosen: [Top]) {
@@ -119,7 +119,7 @@ test "answers match ranking every week afresh" (
     entries.extend(more)
   }
 
-  snapshot = store.open("db")
+  snapshot = store.open_to_read("db")
   _ = database.check(snapshot)
   period = Period { first: min(ends.0, ends.1), last: max(ends.0, ends.1) }
   for top in 1..=7 {
@@ -148,7 +148,7 @@ fn four_weeks() -> Snapshot {
   }
 
   load(entries)
-  store.open("db")
+  store.open_to_read("db")
 }
 
 const those_weeks = Period { first: 60, last: 63 }
@@ -197,7 +197,7 @@ test "a week that was reranked for one station is tried first for the next" {
   init(:lowest, [1, 3])
   load(entries_of([none, 0, 1, -1, none, none, 0, 0, 0, -1, none, none]))
   question = plain(2, Period { first: 60, last: 61 }, 1)
-  expect answer_and_reads(store.open("db"), question, false).1 == [61]
+  expect answer_and_reads(store.open_to_read("db"), question, false).1 == [61]
 }
 
 // What's known of a station's week, from the stored cutoffs and the weeks reranked so far. It's
@@ -229,7 +229,7 @@ test "a week is read only if the answer still needs it, and the work is reported
   (stored, entries) = (chosen.first_items(2), entries_of(table))
   init(:lowest, stored)
   load(entries)
-  snapshot = store.open("db")
+  snapshot = store.open_to_read("db")
   period = Period { first: first_week, last: last_week }
   for needed in 1..=period.size() {
     question = plain(top, period, needed)
@@ -310,7 +310,7 @@ test "a season that was reranked for one station is counted first for the next" 
   init(:lowest, [1, 3])
   load(entries_of([none, 0, 1, -1, none, none, 0, 0, 0, -1, none, none]))
   question = Question.year_by_year(2, single_weeks([60, 61]), :count(1), :count(1))
-  expect answer_and_reads(store.open("db"), question, false).1 == [61]
+  expect answer_and_reads(store.open_to_read("db"), question, false).1 == [61]
 }
 
 // What each of the weeks after the first is to the seasons. They may touch, and differ in size.
@@ -342,7 +342,7 @@ test "a station wins a season exactly when a plain question would list it" (
 ) {
   init(:lowest, chosen.first_items(2))
   load(entries_of(table))
-  (snapshot, seasons) = (store.open("db"), seasons_of(roles))
+  (snapshot, seasons) = (store.open_to_read("db"), seasons_of(roles))
   at_least = Threshold.share(Share { part: quarters, whole: 4 })
   var won = Map.of(names, name => (name, List<(Int, List<Int>)>()))
   for at, season in seasons {
@@ -391,7 +391,7 @@ test "year by year, a week is read only if the answer still needs it" (
   (stored, entries, seasons) = (chosen.first_items(2), entries_of(table), seasons_of(roles))
   init(:lowest, stored)
   load(entries)
-  snapshot = store.open("db")
+  snapshot = store.open_to_read("db")
   at_least = Threshold.share(Share { part: quarters, whole: 4 })
   for needed in 1..=seasons.size {
     question = Question.year_by_year(top, seasons, at_least, :count(needed))

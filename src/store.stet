@@ -56,7 +56,7 @@ pub type Transaction {
 }
 
 // It takes no lock, since committed bytes are never overwritten.
-pub fn open(path: Path) -> Snapshot {
+pub fn open_to_read(path: Path) -> Snapshot {
   folder = Folder.open_to_read(path) catch io.Error { reason: :missing, .. } {
     fail Problem.no_store
   }
@@ -116,12 +116,12 @@ pub fn create(path: Path) -> Store {
 }
 
 // Returns none if there's no store, not even a damaged one.
-pub fn find(path: Path) -> Store? {
+pub fn try_open_to_change(path: Path) -> Store? {
   folder = Folder.open_to_edit(path) catch io.Error { reason: :missing, .. } { return none }
   if has_blocks(folder) or folder.exists("manifest") { Store { folder } } else { none }
 }
 
-pub fn get(path: Path) -> Store { find(path) else fail Problem.no_store }
+pub fn open_to_change(path: Path) -> Store { try_open_to_change(path) else fail Problem.no_store }
 
 // Commits all that `work` writes, or nothing if it fails. Changes take turns.
 // It refuses a file that has lost blocks off its end, unless they're pages and `replaces_pages`.

@@ -9,12 +9,12 @@ Note is Bytes
 data GaveUp {}
 
 fn write(key: Key, text: Str) {
-  get("db").change((edit transaction) => transaction.put(key, Note { text }))
+  open_to_change("db").change((edit transaction) => transaction.put(key, Note { text }))
 }
 
 fn Snapshot.text(self, key: Key) -> Text? { @get<Note>(key).map(note => note.text) }
 
-fn read(key: Key) -> Text? { open("db").text(key) }
+fn read(key: Key) -> Text? { open_to_read("db").text(key) }
 
 fn back_up_blocks() {
   name = io.list_names("db")[0]
@@ -22,7 +22,7 @@ fn back_up_blocks() {
 }
 
 test "a block can be written, replaced and removed" {
-  expect open("db") fails Problem.no_store
+  expect open_to_read("db") fails Problem.no_store
   expect write(:settings, "a") fails Problem.no_store
   _ = create("db")
   write(:settings, "a")
@@ -30,7 +30,7 @@ test "a block can be written, replaced and removed" {
   write(:settings, "c")
   expect read(:settings) == "c"
 
-  get("db").change((edit transaction) => transaction.remove(:settings))
+  open_to_change("db").change((edit transaction) => transaction.remove(:settings))
   expect read(:settings) is none
   expect read(:stations) == "b"
 }
@@ -38,7 +38,7 @@ test "a block can be written, replaced and removed" {
 test "a change sees its own writes, and leaves none if it fails" {
   _ = create("db")
   write(:settings, "old")
-  expect get("db").change((edit transaction) => {
+  expect open_to_change("db").change((edit transaction) => {
     transaction.put(:settings, Note { text: "new" })
     expect transaction.view.text(:settings) == "new"
     fail GaveUp {}
@@ -50,23 +50,24 @@ test "a change sees its own writes, and leaves none if it fails" {
 test "a snapshot doesn't see later changes" {
   _ = create("db")
   write(:settings, "old")
-  snapshot = open("db")
+  snapshot = open_to_read("db")
   for _ in 0..5 { write(:settings, "new") }
   expect snapshot.text(:settings) == "old"
 }
 
 test "a change finishes in the store that it began in, though another has taken its name" {
   _ = create("new")
-  get("new").change((edit transaction) => transaction.put(:settings, Note { text: "the other's" }))
+  open_to_change("new")
+    .change((edit transaction) => transaction.put(:settings, Note { text: "the other's" }))
   _ = create("db")
-  get("db").change((edit transaction) => {
+  open_to_change("db").change((edit transaction) => {
     io.rename("db", "old")
     io.rename("new", "db")
     transaction.put(:settings, Note { text: "changed" })
   })
 
   expect read(:settings) == "the other's"
-  expect open("old").text(:settings) == "changed"
+  expect open_to_read("old").text(:settings) == "changed"
 }
 
 test "a change fails if another store's files are put in its folder, and leaves them alone" {
@@ -77,8 +78,8 @@ test "a change fails if another store's files are put in its folder, and leaves 
   }
 
   if moves_blocks { back_up_blocks() }
-  right = open("new").text(:settings)
-  expect get("db").change((edit transaction) => {
+  right = open_to_read("new").text(:settings)
+  expect open_to_change("db").change((edit transaction) => {
     transaction.put(:stations, Note { text: "changed" })
     io.make_folders("old")
     for name in io.list_names("db") { io.rename("db/{name}", "old/{name}") }
@@ -93,7 +94,7 @@ test "a change fails if a backup's files are copied over its own, and leaves the
   write(:settings, "backed up")
   backup = ["manifest", "blocks.0"].map(name => (name, io.read("db/{name}")))
   write(:stations, "later")
-  expect get("db").change((edit transaction) => {
+  expect open_to_change("db").change((edit transaction) => {
     transaction.put(:settings, Note { text: "changed" })
     for (name, contents) in backup {
       file = io.open_to_write("db/{name}")
@@ -208,7 +209,7 @@ test "a change that writes nothing frees the space of one that filled the disk" 
   // This leaves most of the file out of date, so it moves the blocks, and runs out of room.
   Fs.free_bytes = 300
   expect write(:settings, "z") fails io.Error { reason: :full, .. }
-  get("db").change((edit _transaction) => {})
+  open_to_change("db").change((edit _transaction) => {})
   expect used_bytes() == used
 }
 
@@ -244,7 +245,7 @@ test "wherever the disk fills, the next change gets all of the space back" (
     }
 
     if fits { break }
-    get("db").change((edit _transaction) => {})
+    open_to_change("db").change((edit _transaction) => {})
     expect used_bytes() == used
     room += 7
   }
