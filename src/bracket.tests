@@ -24,7 +24,7 @@ fn store_of(history: [Standing]) -> Snapshot {
     if standing.qualifies { weeks[week] = [Row { station: 0, value: 0 }] }
   }
 
-  database.init("db", Settings { order: :lowest, cutoffs: [any_rank] })
+  database.init(store.create("db"), Settings { order: :lowest, cutoffs: [any_rank] })
   database.load(store.open_to_change("db"), Batch.new(["Ayr"], weeks))
   store.open_to_read("db")
 }

@@ -92,17 +92,16 @@ pub fn read_stretches(
   joined
 }
 
-pub fn init(folder: Path, settings: Settings) {
-  store.create(folder).change((edit transaction) => {
+pub fn init(target: Store, settings: Settings) {
+  target.change((edit transaction) => {
     if transaction.view.get<Settings>(:settings) is not none { fail AlreadyMade {} }
     write_settings(edit transaction, settings)
   })
 }
 
 // Replaces all the stretches with those of `cutoffs`, worked out from the readings.
-pub fn reindex(folder: Path, cutoffs: List<Cutoff>) {
-  store.open_to_change(folder)
-    .change((edit transaction) => rebuild(edit transaction, cutoffs), replaces_pages: true)
+pub fn reindex(target: Store, cutoffs: List<Cutoff>) {
+  target.change((edit transaction) => rebuild(edit transaction, cutoffs), replaces_pages: true)
 }
 
 fn rebuild(edit transaction: Transaction, cutoffs: List<Cutoff>) {

@@ -13,7 +13,7 @@ fn load_one_reading(value: Value?, week: Week = 0) {
 }
 
 fn make_store() {
-  init("db", Settings { order: :lowest, cutoffs: [1, any_rank] })
+  init(store.create("db"), Settings { order: :lowest, cutoffs: [1, any_rank] })
   load_one_reading(5)
 }
 
@@ -23,7 +23,7 @@ test "check finds stretches that don't match the readings, and reindex mends the
   lost: store.Key = each(:readings(0), :page(1, 0), :readings(200), :page(any_rank, 3))
   store.open_to_change("db").change((edit transaction) => transaction.remove(lost))
   expect check(store.open_to_read("db")) fails store.Problem.damaged(_)
-  reindex("db", [1, any_rank])
+  reindex(store.open_to_change("db"), [1, any_rank])
   expect check(store.open_to_read("db")).stations == 1
 }
 
@@ -36,7 +36,7 @@ test "withdrawing a week's last reading leaves no blocks for it" {
 test "reindex leaves no pages of a cutoff that it drops, in any span" {
   make_store()
   load_one_reading(7, week: 200)
-  reindex("db", [2, any_rank])
+  reindex(store.open_to_change("db"), [2, any_rank])
   pages = store.open_to_read("db").keys().filter(key => key is :page(_, _))
   expect Set.of(pages)
     == Set.of([store.Key.page(2, 0), :page(any_rank, 0), :page(2, 3), :page(any_rank, 3)])
@@ -67,7 +67,7 @@ fn has_its_readings(weeks: [Week]) -> Bool {
 }
 
 fn reindex_and_check() -> Summary {
-  reindex("db", [1, any_rank])
+  reindex(store.open_to_change("db"), [1, any_rank])
   check(store.open_to_read("db"))
 }
 

@@ -77,13 +77,16 @@ const file_trouble: u8 = 3
 
 fn run(command: Command) {
   match command {
-    :init(folder, init) =>
-      database.init(folder.path(), Settings { order: init.leaders, cutoffs: init.cutoffs.stored() })
+    :init(folder, init) => {
+      settings = Settings { order: init.leaders, cutoffs: init.cutoffs.stored() }
+      database.init(store.create(folder.path()), settings)
+    }
     :load(folder, file, options) => load(folder.path(), file, options)
     :ask(folder, options) => ask(folder.path(), options)
     :rank(folder, name) => print(report.ranks(store.open_to_read(folder.path()), name.week))
     :stretches(folder, name) => print(report.stretches(store.open_to_read(folder.path()), name))
-    :reindex(folder, chosen) => database.reindex(folder.path(), chosen.stored())
+    :reindex(folder, chosen) =>
+      database.reindex(store.open_to_change(folder.path()), chosen.stored())
     :check(folder) => print(report.summary(database.check(store.open_to_read(folder.path()))))
   }
 }

@@ -44,7 +44,7 @@ fn load(entries: [Entry]) {
 
 fn init(order: Order, chosen: [Top]) {
   stored = Cutoffs { chosen: chosen.map(top => Cutoff(top)) }.stored()
-  database.init("db", Settings { order, cutoffs: stored })
+  database.init(store.create("db"), Settings { order, cutoffs: stored })
 }
 
 fn plain(top: Cutoff, period: Period, needed: Int) -> Question {
