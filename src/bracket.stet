@@ -6,7 +6,7 @@ import ./contest { Contest }
 import ./database
 import ./ranking { StationId }
 import ./reranker { Reranker }
-import ./store { Snapshot }
+import ./store { View }
 import ./stretches { Stretches }
 
 // `inner` has the station's weeks inside a cutoff that's at most the question's, so they all
@@ -171,7 +171,7 @@ pub fn Bracket.known_bounds(self, contest: Contest, reranker: Reranker) -> Bound
 }
 
 // Whether the station wins the contest. It reranks open weeks only until the bounds settle that.
-pub fn Bracket.wins(self, contest: Contest, snapshot: Snapshot, edit reranker: Reranker) -> Bool {
+pub fn Bracket.wins(self, contest: Contest, view: View, edit reranker: Reranker) -> Bool {
   spec top = old reranker.top
   claim if succeeds { reranker.accounts_for_reads(old reranker) }
   claim before database.read_ranking(_, week) {
@@ -212,7 +212,7 @@ pub fn Bracket.wins(self, contest: Contest, snapshot: Snapshot, edit reranker: R
       }
 
       if bounds.verdict(contest.needed) is not :undecided { break }
-      bounds.narrow(reranker.is_inside(snapshot, @station, week))
+      bounds.narrow(reranker.is_inside(view, @station, week))
     }
   }
 
@@ -223,7 +223,7 @@ pub fn Bracket.wins(self, contest: Contest, snapshot: Snapshot, edit reranker: R
 pub fn Bracket.qualifying_weeks(
   self,
   scope: Stretches,
-  snapshot: Snapshot,
+  view: View,
   edit reranker: Reranker,
 ) -> Stretches {
   spec top = old reranker.top
@@ -261,7 +261,7 @@ pub fn Bracket.qualifying_weeks(
       }
     }
 
-    if @inner.has(week) or reranker.is_inside(snapshot, @station, week) { qualifying.add(week) }
+    if @inner.has(week) or reranker.is_inside(view, @station, week) { qualifying.add(week) }
   }
 
   qualifying

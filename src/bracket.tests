@@ -18,7 +18,7 @@ table Standing | is_inner: Bool | is_outer: Bool | qualifies: Bool {
 type History = List<Standing> where 1 <= it.size <= 40
 
 // Makes a store whose one station has a reading, and so leads, in just the weeks that qualify.
-fn store_of(history: [Standing]) -> Snapshot {
+fn store_of(history: [Standing]) -> View {
   var weeks = Map<Week, List<Row>>()
   for week, standing in history {
     if standing.qualifies { weeks[week] = [Row { station: 0, value: 0 }] }
@@ -46,23 +46,23 @@ fn scope_of(history: [Standing]) -> Stretches {
 // Returns the verdict, and the weeks that were newly reranked on the way to it.
 fn settle(
   history: [Standing],
-  snapshot: Snapshot,
+  view: View,
   needed: Int,
   reranked: [Week] = [],
 ) -> (Bool, List<Week>) {
   var reranker = Reranker.new(1)
-  for week in reranked { _ = reranker.is_inside(snapshot, 0, week) }
+  for week in reranked { _ = reranker.is_inside(view, 0, week) }
   contest = Contest { scope: scope_of(history), needed }
-  qualifies = bracket_of(history).wins(contest, snapshot, edit reranker)
+  qualifies = bracket_of(history).wins(contest, view, edit reranker)
   (qualifies, copy reranker.weeks()[reranked.size..])
 }
 
 test "bounds that settle the question rerank nothing" {
   history: List<Standing> = [:sure_in, :open_in, :sure_in, :sure_out]
-  snapshot = store_of(history)
-  expect settle(history, snapshot, 2) == (true, [])
-  expect settle(history, snapshot, 4) == (false, [])
-  expect settle(history, snapshot, 3) == (true, [1])
+  view = store_of(history)
+  expect settle(history, view, 2) == (true, [])
+  expect settle(history, view, 4) == (false, [])
+  expect settle(history, view, 3) == (true, [1])
 }
 
 test "weeks that were reranked already are tried first" {
@@ -72,9 +72,9 @@ test "weeks that were reranked already are tried first" {
 
 test "the weeks that were reranked already narrow the bounds, and no other is read" {
   history: List<Standing> = [:open_in, :open_out, :open_in, :sure_in, :open_out]
-  snapshot = store_of(history)
+  view = store_of(history)
   var reranker = Reranker.new(1)
-  for week in [2, 1] { _ = reranker.is_inside(snapshot, 0, week) }
+  for week in [2, 1] { _ = reranker.is_inside(view, 0, week) }
   contest = Contest { scope: scope_of(history), needed: 3 }
   expect bracket_of(history).known_bounds(contest, reranker) == Bounds { least: 2, most: 4 }
 }

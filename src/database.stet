@@ -11,7 +11,7 @@ import ./page { Page, Span }
 import ./ranking { Ranking, Revision, StationId }
 import ./settings { Order, Settings }
 import ./store
-import ./store { Snapshot, Store, Transaction }
+import ./store { Store, Transaction, View }
 import ./stretches { Stretches }
 
 // A station's id is its position here, so names are only ever added at the end.
@@ -21,21 +21,21 @@ Stations is Bytes { is_saved = true }
 
 pub data AlreadyMade {}
 
-pub fn read_settings(snapshot: Snapshot) -> Settings {
-  snapshot.get<Settings>(:settings) else fail store.Problem.no_store
+pub fn read_settings(view: View) -> Settings {
+  view.get<Settings>(:settings) else fail store.Problem.no_store
 }
 
-pub fn read_names(snapshot: Snapshot) -> List<Text> {
-  stations = snapshot.get<Stations>(:stations) else return []
+pub fn read_names(view: View) -> List<Text> {
+  stations = view.get<Stations>(:stations) else return []
   stations.names
 }
 
-pub fn read_ranking(snapshot: Snapshot, week: Week) -> Ranking {
-  snapshot.get<Ranking>(:readings(week)) else Ranking.new()
+pub fn read_ranking(view: View, week: Week) -> Ranking {
+  view.get<Ranking>(:readings(week)) else Ranking.new()
 }
 
-fn read_page(snapshot: Snapshot, cutoff: Cutoff, span: Span) -> Page {
-  snapshot.get<Page>(:page(cutoff, span)) else Page.new()
+fn read_page(view: View, cutoff: Cutoff, span: Span) -> Page {
+  view.get<Page>(:page(cutoff, span)) else Page.new()
 }
 
 // Whether every block that has been read so far is what a store with these contents would have.
@@ -60,11 +60,7 @@ spec fn written_pages_fit(contents: Contents) -> Bool {
 
 // Joins up each station's stretches from the pages that overlap `period`. They may run past its
 // ends.
-pub fn read_stretches(
-  snapshot: Snapshot,
-  cutoff: Cutoff,
-  period: Period,
-) -> Map<StationId, Stretches> {
+pub fn read_stretches(view: View, cutoff: Cutoff, period: Period) -> Map<StationId, Stretches> {
   claim every contents: Contents {
     if succeeds and reads_agree(contents) and contents.settings.cutoffs.has(cutoff) {
       every station: StationId, week: Week {
@@ -86,7 +82,7 @@ pub fn read_stretches(
       }
     }
 
-    read_page(snapshot, cutoff, span).append_to(edit joined)
+    read_page(view, cutoff, span).append_to(edit joined)
   }
 
   joined
@@ -151,7 +147,7 @@ spec fn read_pages_fit(contents: Contents) -> Bool {
 }
 
 // Reads every block, and fails unless the stretches match ranking every week afresh.
-pub fn check(snapshot: Snapshot) -> Summary {
+pub fn check(view: View) -> Summary {
   // It passes only if it has read each cutoff's page for each span in use, and they're all right.
   claim every contents: Contents {
     if succeeds and rankings_agree(contents) { read_pages_fit(contents) }
@@ -165,21 +161,21 @@ pub fn check(snapshot: Snapshot) -> Summary {
     }
   }
 
-  settings = read_settings(snapshot)
-  spans = used_spans(snapshot)
+  settings = read_settings(view)
+  spans = used_spans(view)
   for at, span in spans {
     invariant every done in spans[..at] {
       every cutoff in settings.cutoffs { read_page(cutoff: cutoff, span: done) returned _ }
     }
 
-    check_span(snapshot, settings.cutoffs, span)
+    check_span(view, settings.cutoffs, span)
   }
 
-  weeks = snapshot.keys().count(key => key is :readings(_))
-  Summary { settings, stations: read_names(snapshot).size, weeks }
+  weeks = view.keys().count(key => key is :readings(_))
+  Summary { settings, stations: read_names(view).size, weeks }
 }
 
-fn check_span(snapshot: Snapshot, cutoffs: [Cutoff], span: Span) {
+fn check_span(view: View, cutoffs: [Cutoff], span: Span) {
   claim every contents: Contents {
     if succeeds and rankings_agree(contents) { read_pages_fit(contents) }
   }
@@ -188,21 +184,21 @@ fn check_span(snapshot: Snapshot, cutoffs: [Cutoff], span: Span) {
     every cutoff in cutoffs { read_page(cutoff: cutoff, span: span) returned _ }
   }
 
-  fresh = fresh_pages(snapshot, cutoffs, span)
+  fresh = fresh_pages(view, cutoffs, span)
   for cutoff in cutoffs {
     invariant every contents: Contents {
       if rankings_agree(contents) { read_pages_fit(contents) }
     }
 
-    if read_page(snapshot, cutoff, span) != fresh[cutoff] {
+    if read_page(view, cutoff, span) != fresh[cutoff] {
       fail store.Problem.damaged("stretches that don't match the readings")
     }
   }
 }
 
 // The spans that have readings or pages.
-fn used_spans(snapshot: Snapshot) -> List<Span> {
-  spans = snapshot.keys().filter_map(key => match key {
+fn used_spans(view: View) -> List<Span> {
+  spans = view.keys().filter_map(key => match key {
     :readings(week) => some(page.span_of(week))
     :page(_, span) => some(span)
     :settings | :stations => none
@@ -211,7 +207,7 @@ fn used_spans(snapshot: Snapshot) -> List<Span> {
   Set.of(spans).keys().sorted()
 }
 
-fn fresh_pages(snapshot: Snapshot, cutoffs: [Cutoff], span: Span) -> Map<Cutoff, Page> {
+fn fresh_pages(view: View, cutoffs: [Cutoff], span: Span) -> Map<Cutoff, Page> {
   claim if succeeds {
     every cutoff: Cutoff { result.has(cutoff) == cutoffs.has(cutoff) }
   }
@@ -237,7 +233,7 @@ fn fresh_pages(snapshot: Snapshot, cutoffs: [Cutoff], span: Span) -> Map<Cutoff,
       }
     }
 
-    add_week(edit pages, week, read_ranking(snapshot, week))
+    add_week(edit pages, week, read_ranking(view, week))
   }
 
   pages

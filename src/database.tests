@@ -54,11 +54,11 @@ fn Damage.done_to(self, whole: [u8], at: Size) -> List<u8> {
 
 // Whether all that the stretches are worked out from can still be read.
 fn has_its_readings(weeks: [Week]) -> Bool {
-  snapshot = store.open_to_read("db")
+  view = store.open_to_read("db")
   {
-    _ = read_settings(snapshot)
-    _ = read_names(snapshot)
-    for week in weeks { _ = read_ranking(snapshot, week) }
+    _ = read_settings(view)
+    _ = read_names(view)
+    for week in weeks { _ = read_ranking(view, week) }
   } catch store.Problem(:damaged(_)) {
     return false
   }

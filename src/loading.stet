@@ -260,7 +260,7 @@ spec fn index_holds(
 
 // Repairs the week's page for each cutoff whose leaders differ between its two rankings.
 fn repair_pages(
-  snapshot: Snapshot,
+  view: View,
   edit repaired: Map<Cutoff, Page>,
   cutoffs: [Cutoff],
   week: Week,
@@ -318,7 +318,7 @@ fn repair_pages(
     leaders = Set.of(revised.leaders(cutoff))
     if leaders == Set.of(earlier.leaders(cutoff)) { continue }  // Nobody entered or left.
     if not repaired.has(cutoff) {
-      repaired[cutoff] = read_page(snapshot, cutoff, page.span_of(week))
+      repaired[cutoff] = read_page(view, cutoff, page.span_of(week))
     }
 
     repaired[cutoff].repair(week, leaders)

@@ -10,7 +10,7 @@ import ./database
 import ./page
 import ./ranking { StationId }
 import ./reranker { Reranker }
-import ./store { Snapshot }
+import ./store { View }
 import ./stretches { Stretches }
 import ./tally
 import ./tally { Win }
@@ -88,7 +88,7 @@ spec fn Winner.is_right(self, contents: Contents, question: Question, lists_week
   }
 }
 
-pub fn answer(snapshot: Snapshot, question: Question, lists_weeks: Bool) -> Answer {
+pub fn answer(view: View, question: Question, lists_weeks: Bool) -> Answer {
   claim never uses files except [files.read]
 
   // The winners, and their weeks, are those of ranking every week afresh.
@@ -162,9 +162,9 @@ pub fn answer(snapshot: Snapshot, question: Question, lists_weeks: Bool) -> Answ
     contests == question.contests and question.is_bracketed_tightly(bracket)
   }
 
-  names = database.read_names(snapshot)
-  (inner, outer) = cutoffs.nearest(database.read_settings(snapshot).cutoffs, question.top)
-  brackets = read_brackets(snapshot, names.size, inner, outer, contest.extent(question.contests))
+  names = database.read_names(view)
+  (inner, outer) = cutoffs.nearest(database.read_settings(view).cutoffs, question.top)
+  brackets = read_brackets(view, names.size, inner, outer, contest.extent(question.contests))
   var reranker = Reranker.new(question.top), work = Work {}
   var qualified = List<StationId>()
   prove every contents: Contents {
@@ -190,7 +190,7 @@ pub fn answer(snapshot: Snapshot, question: Question, lists_weeks: Bool) -> Answ
       :undecided => work.undecided += 1
     }
 
-    if tally.wins_enough(bracket, question.contests, question.needed, snapshot, edit reranker) {
+    if tally.wins_enough(bracket, question.contests, question.needed, view, edit reranker) {
       qualified.push(station)
     }
   }
@@ -211,7 +211,7 @@ pub fn answer(snapshot: Snapshot, question: Question, lists_weeks: Bool) -> Answ
     if lists_weeks {
       has_won_all = question.needed == question.contests.size
       winner.wins =
-        tally.list_wins(brackets[station], question.contests, has_won_all, snapshot, edit reranker)
+        tally.list_wins(brackets[station], question.contests, has_won_all, view, edit reranker)
     }
 
     winners.push(winner)
@@ -224,7 +224,7 @@ pub fn answer(snapshot: Snapshot, question: Question, lists_weeks: Bool) -> Answ
 
 // Returns every station's bracket, by its id. They're right for the weeks of `period`.
 fn read_brackets(
-  snapshot: Snapshot,
+  view: View,
   station_count: Size,
   inner: Cutoff?,
   outer: Cutoff,
@@ -255,7 +255,7 @@ fn read_brackets(
     outer: Stretches.new(),
   })
 
-  outers = database.read_stretches(snapshot, outer, period)
+  outers = database.read_stretches(view, outer, period)
   for station, stretches in outers {
     invariant brackets.size == station_count
     invariant every who, bracket in brackets {
@@ -270,7 +270,7 @@ fn read_brackets(
   if inner == outer {
     for edit bracket in brackets { bracket.inner = bracket.outer }
   } else if inner is some(cutoff) {
-    inners = database.read_stretches(snapshot, cutoff, period)
+    inners = database.read_stretches(view, cutoff, period)
     for station, stretches in inners {
       invariant brackets.size == station_count
       invariant every who, bracket in brackets {

@@ -119,15 +119,15 @@ test "answers match ranking every week afresh" (
     entries.extend(more)
   }
 
-  snapshot = store.open_to_read("db")
-  _ = database.check(snapshot)
+  view = store.open_to_read("db")
+  _ = database.check(view)
   period = Period { first: min(ends.0, ends.1), last: max(ends.0, ends.1) }
   for top in 1..=7 {
     for needed in 1..=period.size() {
       question = plain(top, period, needed)
       expected = model_answer(entries, order, top, period, needed)
-      expect answer(snapshot, question, true).winners.map(winner => winner.listed()) == expected
-      expect answer(snapshot, question, false).winners.map(winner => winner.name)
+      expect answer(view, question, true).winners.map(winner => winner.listed()) == expected
+      expect answer(view, question, false).winners.map(winner => winner.name)
         == expected.map(it => it.0)
     }
   }
@@ -138,7 +138,7 @@ test "answers match ranking every week afresh" (
 //             b    2   2   3   1
 //             c    3   3   2   3
 //             d    4   4   4   4
-fn four_weeks() -> Snapshot {
+fn four_weeks() -> View {
   init(:lowest, [1, 3])
   var entries = List<Entry>()
   for at, ranks in [[1, 2, 3, 4], [1, 2, 3, 4], [1, 3, 2, 4], [2, 1, 3, 4]] {
@@ -160,30 +160,26 @@ test "a stored cutoff needs no reranking" {
 
 test "only the weeks that undecided stations need are reranked, and each just once" {
   // a is accepted early. b is settled by weeks 60 and 61, and those settle c too.
-  snapshot = four_weeks()
+  view = four_weeks()
   question = plain(2, those_weeks, 3)
   decided = Work { accepted: 1, rejected: 3, undecided: 2, reranked_to_decide: 2 }
-  expect answer(snapshot, question, false).work == decided
+  expect answer(view, question, false).work == decided
 
   // To list the weeks, a still needs 63 and b 62.
-  expect answer(snapshot, question, true).work == Work { ..decided, reranked_to_list: 2 }
+  expect answer(view, question, true).work == Work { ..decided, reranked_to_list: 2 }
 }
 
 // Runs a question, and returns the weeks whose readings it really read from the disk, in order.
-fn answer_and_reads(
-  snapshot: Snapshot,
-  question: Question,
-  lists_weeks: Bool,
-) -> (Answer, List<Week>) {
+fn answer_and_reads(view: View, question: Question, lists_weeks: Bool) -> (Answer, List<Week>) {
   var week_at_offset = Map<Int, Week>()
-  for key in snapshot.keys() {
+  for key in view.keys() {
     :readings(week) = key else continue
-    _ = database.read_ranking(snapshot, week)
+    _ = database.read_ranking(view, week)
     week_at_offset[Disk.read_at.calls[Disk.read_at.calls.size - 1].args.at] = week
   }
 
   earlier = Disk.read_at.calls.size
-  found = answer(snapshot, question, lists_weeks)
+  found = answer(view, question, lists_weeks)
   (found, Disk.read_at.calls[earlier..].filter_map(call => week_at_offset.get(call.args.at)))
 }
 
@@ -229,12 +225,12 @@ test "a week is read only if the answer still needs it, and the work is reported
   (stored, entries) = (chosen.first_items(2), entries_of(table))
   init(:lowest, stored)
   load(entries)
-  snapshot = store.open_to_read("db")
+  view = store.open_to_read("db")
   period = Period { first: first_week, last: last_week }
   for needed in 1..=period.size() {
     question = plain(top, period, needed)
-    (decided, to_decide) = answer_and_reads(snapshot, question, false)
-    (listed, reads) = answer_and_reads(snapshot, question, true)
+    (decided, to_decide) = answer_and_reads(view, question, false)
+    (listed, reads) = answer_and_reads(view, question, true)
     expect reads.starts_with(to_decide)
 
     var work = Work { reranked_to_decide: to_decide.size }
@@ -297,9 +293,9 @@ fn single_weeks(weeks: [Week]) -> List<Period> {
 
 test "deciding stops once enough seasons are won, and listing finds the others" {
   // a is accepted early. b has week 63, so 60 decides it. c has lost once 61 and 63 are known.
-  snapshot = four_weeks()
+  view = four_weeks()
   question = Question.year_by_year(2, single_weeks([60, 61, 62, 63]), :count(1), :count(2))
-  (found, reads) = answer_and_reads(snapshot, question, true)
+  (found, reads) = answer_and_reads(view, question, true)
   expect found.winners.map(winner => (winner.name, winner.won().map(win => win.0)))
     == [("a", [0, 1, 2, 3]), ("b", [0, 1, 3])]
   expect reads == [60, 61, 62, 63]
@@ -342,11 +338,11 @@ test "a station wins a season exactly when a plain question would list it" (
 ) {
   init(:lowest, chosen.first_items(2))
   load(entries_of(table))
-  (snapshot, seasons) = (store.open_to_read("db"), seasons_of(roles))
+  (view, seasons) = (store.open_to_read("db"), seasons_of(roles))
   at_least = Threshold.share(Share { part: quarters, whole: 4 })
   var won = Map.of(names, name => (name, List<(Int, List<Int>)>()))
   for at, season in seasons {
-    for winner in answer(snapshot, Question.together(top, [season], at_least), true).winners {
+    for winner in answer(view, Question.together(top, [season], at_least), true).winners {
       won[winner.name].push((at, winner.listed().1))
     }
   }
@@ -354,8 +350,8 @@ test "a station wins a season exactly when a plain question would list it" (
   for needed in 1..=seasons.size + 1 {
     question = Question.year_by_year(top, seasons, at_least, :count(needed))
     expected = won.map((name, wins) => (name, wins)).filter(it => it.1.size >= needed)
-    expect answer(snapshot, question, true).winners.map(it => (it.name, it.won())) == expected
-    expect answer(snapshot, question, false).winners.map(it => it.name) == expected.map(it => it.0)
+    expect answer(view, question, true).winners.map(it => (it.name, it.won())) == expected
+    expect answer(view, question, false).winners.map(it => it.name) == expected.map(it => it.0)
   }
 }
 
@@ -391,12 +387,12 @@ test "year by year, a week is read only if the answer still needs it" (
   (stored, entries, seasons) = (chosen.first_items(2), entries_of(table), seasons_of(roles))
   init(:lowest, stored)
   load(entries)
-  snapshot = store.open_to_read("db")
+  view = store.open_to_read("db")
   at_least = Threshold.share(Share { part: quarters, whole: 4 })
   for needed in 1..=seasons.size {
     question = Question.year_by_year(top, seasons, at_least, :count(needed))
-    (decided, to_decide) = answer_and_reads(snapshot, question, false)
-    (listed, reads) = answer_and_reads(snapshot, question, true)
+    (decided, to_decide) = answer_and_reads(view, question, false)
+    (listed, reads) = answer_and_reads(view, question, true)
     expect reads.starts_with(to_decide)
 
     early = List.filled_by(names.size, station => {

@@ -5,15 +5,15 @@ import ./calendar { Week, Year }
 import ./cutoffs
 import ./database
 import ./question { Answer, Question }
-import ./store { Snapshot }
+import ./store { View }
 
 pub data UnknownStation { name: Text }
 
 // A week's ranking, best first. Tied stations are in order of name.
-pub fn ranks(snapshot: Snapshot, week: Week) -> Text {
-  order = database.read_settings(snapshot).order
-  names = database.read_names(snapshot)
-  ranking = database.read_ranking(snapshot, week)
+pub fn ranks(view: View, week: Week) -> Text {
+  order = database.read_settings(view).order
+  names = database.read_names(view)
+  ranking = database.read_ranking(view, week)
   var out = new_table(["rank", "station", "value"])
   for reading in ranking.readings.sorted_by(it => (it.score, names[it.station][..])) {
     value = order.value(reading.score).text().without_trailing_zeros()
@@ -24,11 +24,11 @@ pub fn ranks(snapshot: Snapshot, week: Week) -> Text {
 }
 
 // What the index holds for a station.
-pub fn stretches(snapshot: Snapshot, name: Text) -> Text {
-  station = database.read_names(snapshot).find(name) else fail UnknownStation { name }
+pub fn stretches(view: View, name: Text) -> Text {
+  station = database.read_names(view).find(name) else fail UnknownStation { name }
   var out = new_table(["cutoff", "stretches"])
-  for cutoff in database.read_settings(snapshot).cutoffs {
-    found = database.read_stretches(snapshot, cutoff, calendar.all_time)
+  for cutoff in database.read_settings(view).cutoffs {
+    found = database.read_stretches(view, cutoff, calendar.all_time)
     out.write_row([cutoffs.name(cutoff), found.get(station).map(weeks => "{weeks}") else ""])
   }
 

@@ -5,7 +5,7 @@ import ./contents { Contents }
 import ./cutoffs { Cutoff }
 import ./database
 import ./ranking { StationId }
-import ./store { Snapshot }
+import ./store { View }
 
 pub type Reranker {
   pub readonly top: Cutoff,
@@ -49,7 +49,7 @@ pub fn Reranker.recall(self, station: StationId, week: Week) -> Bool? {
   (try @leaders.get(week)).has(station)
 }
 
-pub fn Reranker.is_inside(edit self, snapshot: Snapshot, station: StationId, week: Week) -> Bool {
+pub fn Reranker.is_inside(edit self, view: View, station: StationId, week: Week) -> Bool {
   claim if succeeds { @accounts_for_reads(old self) }
   claim every contents: Contents {
     if succeeds and database.reads_agree(contents) and (old self).agrees(contents) {
@@ -58,7 +58,7 @@ pub fn Reranker.is_inside(edit self, snapshot: Snapshot, station: StationId, wee
   }
 
   if not @done.has(week) {
-    @leaders[week] = BitSet.of(database.read_ranking(snapshot, week).leaders(@top))
+    @leaders[week] = BitSet.of(database.read_ranking(view, week).leaders(@top))
     @done.add(week)
   }
 

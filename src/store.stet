@@ -44,19 +44,20 @@ Manifest is Bytes { is_saved = true }
 // A store that may be changed. It's the same one, whatever becomes of its path.
 pub type Store { folder: Folder }
 
-// The store as it was when it was opened. Later changes don't show in it.
-pub type Snapshot { manifest: Manifest, file: io.File }
+// A store's blocks, to be read. One from `open_to_read` stays as it was then, whatever changes come
+// later. A transaction has its own, to which it appends.
+pub type View { manifest: Manifest, file: io.File }
 
 // A change that's under way. `view` has its writes so far.
 pub type Transaction {
-  pub readonly view: Snapshot,
+  pub readonly view: View,
   folder: read Folder,
   began_with: Manifest,
   shares_blocks: Bool,
 }
 
 // It takes no lock, since committed bytes are never overwritten.
-pub fn open_to_read(path: Path) -> Snapshot {
+pub fn open_to_read(path: Path) -> View {
   folder = Folder.open_to_read(path) catch io.Error { reason: :missing, .. } {
     fail Problem.no_store
   }
@@ -70,21 +71,21 @@ pub fn open_to_read(path: Path) -> Snapshot {
       fail Problem.damaged("the file of blocks")
     }
 
-    return Snapshot { manifest, file }
+    return View { manifest, file }
   }
 }
 
 // Returns none if there's no such block.
-pub fn Snapshot.get<T: Bytes<bytes.Anywhere> + Owned>(self, key: Key) -> T? {
+pub fn View.get<T: Bytes<bytes.Anywhere> + Owned>(self, key: Key) -> T? {
   extent = try @manifest.extents.get(key)
   block = @read(key, extent)
   if crc.crc32c(0, block) != extent.checksum { fail Problem.damaged("{key}") }
   some(bytes.try_decode<T>(block) else fail Problem.damaged("{key}"))
 }
 
-pub fn Snapshot.keys(self) -> List<Key> { @manifest.extents.keys() }
+pub fn View.keys(self) -> List<Key> { @manifest.extents.keys() }
 
-fn Snapshot.read(self, key: Key, extent: Extent) -> List<u8> {
+fn View.read(self, key: Key, extent: Extent) -> List<u8> {
   @file.read_exact(extent.offset, extent.size) else fail Problem.damaged("{key}")
 }
 
@@ -100,7 +101,7 @@ pub fn Transaction.put<T: Bytes<bytes.Anywhere>>(edit self, key: Key, value: T) 
 
 pub fn Transaction.remove(edit self, key: Key) { _ = @view.manifest.extents.swap_remove(key) }
 
-fn Snapshot.append(edit self, key: Key, block: [u8], checksum: u32) {
+fn View.append(edit self, key: Key, block: [u8], checksum: u32) {
   @file.write_at(@manifest.end, block)
   @manifest.extents[key] = Extent { offset: @manifest.end, size: block.size, checksum }
   @manifest.end += block.size
@@ -155,7 +156,7 @@ fn begin(folder: Folder, replaces_pages: Bool) -> Transaction {
 
   // What a failed change wrote is dropped first, since it may have filled the disk. That needn't be
   // durable, because every change does it. But the end of a shared file may be another store's.
-  view = Snapshot { manifest, file }
+  view = View { manifest, file }
   shares_blocks = view.is_shared(folder)
   if not shares_blocks { view.file.resize(view.manifest.end) }
   remove_blocks(folder, manifest.generation + 1, durable: false)
@@ -163,21 +164,20 @@ fn begin(folder: Folder, replaces_pages: Bool) -> Transaction {
 }
 
 // A file with one link is still another's if it has just been removed from this folder.
-fn Snapshot.is_shared(self, folder: Folder) -> Bool {
+fn View.is_shared(self, folder: Folder) -> Bool {
   file_details.metadata_of(@file).links > 1 or not @is_in(folder)
 }
 
-fn Snapshot.is_in(self, folder: Folder) -> Bool {
+fn View.is_in(self, folder: Folder) -> Bool {
   folder.stat(blocks_name(@manifest.generation)) is some(named) and named.is_same_file(@file.stat())
 }
 
-// Whether `saved` is the snapshot's manifest, and the snapshot's file has been synced.
-spec fn is_ready(snapshot: Snapshot, saved: Manifest) -> Bool {
-  saved == snapshot.manifest
-    and any io.File.sync(file) returned _ { file.name == snapshot.file.name }
+// Whether `saved` is the view's manifest, and the view's file has been synced.
+spec fn is_ready(view: View, saved: Manifest) -> Bool {
+  saved == view.manifest and any io.File.sync(file) returned _ { file.name == view.file.name }
 }
 
-fn commit(folder: Folder, take written: Snapshot, began_with: Manifest) {
+fn commit(folder: Folder, take written: View, began_with: Manifest) {
   // The manifest is replaced only after a sync of the file that has its blocks, all written by
   // then.
   claim before io.File.write_at(_, _, _) { io.File.sync never called }
@@ -223,12 +223,12 @@ fn should_compact(written: Manifest, began_with: Manifest) -> Bool {
 }
 
 // A block keeps its old checksum, so that copying can't make a damaged one look sound.
-fn compact(folder: Folder, from: Snapshot) -> Snapshot {
+fn compact(folder: Folder, from: View) -> View {
   generation = from.manifest.generation + 1
   file =
     folder.create_new(blocks_name(generation), replacing: blocks_name(from.manifest.generation))
   folder.sync()
-  var to = Snapshot { manifest: Manifest { generation }, file }
+  var to = View { manifest: Manifest { generation }, file }
   for key, extent in from.manifest.extents {
     to.append(key, from.read(key, extent), extent.checksum)
   }

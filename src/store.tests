@@ -12,7 +12,7 @@ fn write(key: Key, text: Str) {
   open_to_change("db").change((edit transaction) => transaction.put(key, Note { text }))
 }
 
-fn Snapshot.text(self, key: Key) -> Text? { @get<Note>(key).map(note => note.text) }
+fn View.text(self, key: Key) -> Text? { @get<Note>(key).map(note => note.text) }
 
 fn read(key: Key) -> Text? { open_to_read("db").text(key) }
 
@@ -47,12 +47,12 @@ test "a change sees its own writes, and leaves none if it fails" {
   expect read(:settings) == "old"
 }
 
-test "a snapshot doesn't see later changes" {
+test "a reader's view doesn't see later changes" {
   _ = create("db")
   write(:settings, "old")
-  snapshot = open_to_read("db")
+  view = open_to_read("db")
   for _ in 0..5 { write(:settings, "new") }
-  expect snapshot.text(:settings) == "old"
+  expect view.text(:settings) == "old"
 }
 
 test "a change finishes in the store that it began in, though another has taken its name" {

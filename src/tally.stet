@@ -4,7 +4,7 @@ import ./contents { Contents }
 import ./contest { Contest }
 import ./database
 import ./reranker { Reranker }
-import ./store { Snapshot }
+import ./store { View }
 import ./stretches { Stretches }
 
 // A contest that a station won, by its position, and the station's qualifying weeks in it.
@@ -65,7 +65,7 @@ pub fn wins_enough(
   bracket: Bracket,
   contests: [Contest],
   needed: Int,
-  snapshot: Snapshot,
+  view: View,
   edit reranker: Reranker,
 ) -> Bool {
   spec top = old reranker.top
@@ -129,7 +129,7 @@ pub fn wins_enough(
     }
 
     if bounds.verdict(needed) is not :undecided { break }
-    bounds.narrow(bracket.wins(contests[at], snapshot, edit reranker))
+    bounds.narrow(bracket.wins(contests[at], view, edit reranker))
   }
 
   bounds.verdict(needed) is :accepted
@@ -141,7 +141,7 @@ pub fn list_wins(
   bracket: Bracket,
   contests: [Contest],
   has_won_all: Bool,
-  snapshot: Snapshot,
+  view: View,
   edit reranker: Reranker,
 ) -> List<Win> {
   spec top = old reranker.top
@@ -172,8 +172,8 @@ pub fn list_wins(
   for at, contest in contests {
     invariant reranker.accounts_for_reads(old reranker)
 
-    if has_won_all or bracket.wins(contest, snapshot, edit reranker) {
-      weeks = bracket.qualifying_weeks(contest.scope, snapshot, edit reranker)
+    if has_won_all or bracket.wins(contest, view, edit reranker) {
+      weeks = bracket.qualifying_weeks(contest.scope, view, edit reranker)
       wins.push(Win { contest: at, weeks })
     }
   }
