@@ -41,6 +41,10 @@ data Manifest { generation: Size = 0, end: Size = 0, extents: Map<Key, Extent> =
 
 Manifest is Bytes { is_saved = true }
 
+// Whether it's still the one that `create` saved, with no change committed since. Readers don't
+// count that as a store, and the file of blocks may not exist yet.
+fn Manifest.is_blank(self) -> Bool { @end == 0 }
+
 // A store that may be changed. It's the same one, whatever becomes of its path.
 pub type Store { folder: Folder }
 
@@ -64,7 +68,7 @@ pub fn open_to_read(path: Path) -> View {
 
   loop {
     manifest = read_manifest(folder) else fail Problem.no_store
-    if manifest.end == 0 { fail Problem.no_store }
+    if manifest.is_blank() { fail Problem.no_store }
     file = folder.open(blocks_name(manifest.generation)) catch io.Error { reason: :missing, .. } {
       // A change may have moved the blocks since the manifest was read.
       if read_manifest(folder)?.generation != manifest.generation { continue }
@@ -143,7 +147,7 @@ fn begin(folder: Folder, replaces_pages: Bool) -> Transaction {
 
   began_with = read_manifest(folder) else fail folder.error("manifest", :missing)
   var manifest = copy began_with
-  file = folder.open_to_write(blocks_name(manifest.generation), create: manifest.end == 0)
+  file = folder.open_to_write(blocks_name(manifest.generation), create: manifest.is_blank())
   file_size = file.size()
   for key, extent in began_with.extents {
     if extent.offset + extent.size <= file_size { continue }
