@@ -57,6 +57,7 @@ pub type Transaction {
   pub readonly view: View,
   folder: read Folder,
   began_with: Manifest,
+  // If so, the view's file may be another store's too, and mustn't be written.
   shares_blocks: Bool,
 }
 
@@ -94,11 +95,7 @@ fn View.read(self, key: Key, extent: Extent) -> List<u8> {
 }
 
 pub fn Transaction.put<T: Bytes<bytes.Anywhere>>(edit self, key: Key, value: T) {
-  if @shares_blocks {
-    @view = compact(@folder, @view)
-    @shares_blocks = false
-  }
-
+  @stop_sharing_blocks()
   block = bytes.encode(value)
   @view.append(key, block, crc.crc32c(0, block))
 }
@@ -146,28 +143,49 @@ fn begin(folder: Folder, replaces_pages: Bool) -> Transaction {
   }
 
   began_with = read_manifest(folder) else fail folder.error("manifest", :missing)
-  var manifest = copy began_with
-  file = folder.open_to_write(blocks_name(manifest.generation), create: manifest.is_blank())
-  file_size = file.size()
-  for key, extent in began_with.extents {
+  file = folder.open_to_write(blocks_name(began_with.generation), create: began_with.is_blank())
+  view = View { manifest: began_with.without_lost_pages(file.size(), replaces_pages), file }
+  shares_blocks = view.is_shared(folder)
+  transaction = Transaction { view, folder, began_with, shares_blocks }
+  transaction.discard_leftovers()
+  transaction
+}
+
+// A block that runs past the end of the file is lost. That's damage, unless it's a page and the
+// change is about to replace those.
+fn Manifest.without_lost_pages(self, file_size: Size, replaces_pages: Bool) -> Manifest {
+  claim if succeeds { result.generation == @generation }
+
+  var kept = copy self
+  for key, extent in @extents {
     if extent.offset + extent.size <= file_size { continue }
     if not replaces_pages or key is not :page(_, _) {
       fail Problem.damaged("the end of the blocks")
     }
 
-    _ = manifest.extents.swap_remove(key)
+    _ = kept.extents.swap_remove(key)
   }
 
-  // What a failed change wrote is dropped first, since it may have filled the disk. That needn't be
-  // durable, because every change does it. But the end of a shared file may be another store's.
-  view = View { manifest, file }
-  shares_blocks = view.is_shared(folder)
-  if not shares_blocks { view.file.resize(view.manifest.end) }
-  remove_blocks(folder, manifest.generation + 1, durable: false)
-  Transaction { view, folder, began_with, shares_blocks }
+  kept
 }
 
-// A file with one link is still another's if it has just been removed from this folder.
+// What a failed change wrote is dropped first, since it may have filled the disk. That needn't be
+// durable, because every change does it. But the end of a shared file may be another store's.
+fn Transaction.discard_leftovers(self) {
+  if not @shares_blocks { @view.file.resize(@view.manifest.end) }
+  remove_blocks(@folder, @view.manifest.generation + 1, durable: false)
+}
+
+// Copies the blocks to a file of this store's own, if they're shared. That waits for the first
+// write, so that a change which writes nothing needs no room for the copy.
+fn Transaction.stop_sharing_blocks(edit self) {
+  if not @shares_blocks { return }
+  @view = compact(@folder, @view)
+  @shares_blocks = false
+}
+
+// Whether the file has another hard link. One with a single link is still another's if it has just
+// been removed from this folder.
 fn View.is_shared(self, folder: Folder) -> Bool {
   file_details.metadata_of(@file).links > 1 or not @is_in(folder)
 }
@@ -226,7 +244,8 @@ fn should_compact(written: Manifest, began_with: Manifest) -> Bool {
     and written != began_with
 }
 
-// A block keeps its old checksum, so that copying can't make a damaged one look sound.
+// Copies the current blocks to the next generation's file. A block keeps its old checksum, so that
+// copying can't make a damaged one look sound.
 fn compact(folder: Folder, from: View) -> View {
   generation = from.manifest.generation + 1
   file =
