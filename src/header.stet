@@ -5,8 +5,19 @@ const needed_columns: List<Text> = ["station", "week", "value"]
 
 const byte_order_mark = "\u{feff}"
 
+// The positions of the needed columns in each row.
+pub data Columns { station: Size, week: Size, value: Size }
+
+pub fn Columns.of(header: [Text]) -> Columns {
+  Columns {
+    station: position_of(header, "station"),
+    week: position_of(header, "week"),
+    value: position_of(header, "value"),
+  }
+}
+
 // Where the header first names a column that's needed.
-pub fn position_of(header: [Text], column: Str) -> Size {
+fn position_of(header: [Text], column: Str) -> Size {
   header.find_where(name => name == column)
     else fail BadInput { line: 1, message: "the header has no column \"{column}\"" }
 }

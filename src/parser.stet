@@ -7,12 +7,14 @@ import ./calendar
 import ./calendar { Week }
 import ./ditto
 import ./header
+import ./header { Columns }
 import ./sieve { Held, Sieve, Skipped }
 import ./values { Notation, Value }
 
 pub unique type Parser {
   notation: Notation,
   lines: csv.LineReader,
+  columns: Columns? = none,            // They're found at the first row.
   positions: Map<Text, Size> = Map(),  // Stations are numbered in the order of their first rows.
   rows: Rows,
 }
@@ -47,13 +49,16 @@ fn Parser.handle(edit self, result: csv.LineResult) {
 }
 
 fn Parser.add_row(edit self) {
-  line = @lines.line
-
   // A missing column is the header's fault, so it's never skipped.
+  columns = @columns else Columns.of(@lines.names)
+  @columns = columns
+
+  line = @lines.line
+  cells = @lines.row
   (name, week_text, value_text) =
-    (cell(@lines, "station"), cell(@lines, "week"), cell(@lines, "value"))
+    (cells[columns.station].trim(), cells[columns.week].trim(), cells[columns.value].trim())
   (week, value) = read_row(@notation, line, name, week_text, value_text) catch bad {
-    header.refuse_second(@lines.names, @lines.row, line)
+    header.refuse_second(@lines.names, cells, line)
     return @rows.add_bad(bad)
   }
 
@@ -78,10 +83,6 @@ fn read_row(
   }
 
   (week, value)
-}
-
-fn cell(lines: csv.LineReader, column: Str) -> Str {
-  lines.row[header.position_of(lines.names, column)].trim()
 }
 
 // The rows so far. A plain load never names a sound row's line, so it saves the memory for that.
